@@ -1,0 +1,108 @@
+// The record that's kept for each station, and the restoring of a level's omitted digits from it.
+//
+// Levels here are fields in the station's own dialect, so no rounding comes between them.
+import ./dialects { Dialect }
+import ./units
+import ./words { Field, missing_field }
+
+pub type Level = Field where it < missing_field
+
+// Centimeters a day. The largest is more than a level group can span.
+pub type DailyChange = Int where 0 <= it <= 99_999
+
+pub type Refusal = too_many_digits | no_last_level | no_level_fits | several_levels_fit
+
+data Sighting { level: Level, time: Moment }
+
+pub type Gauge { dialect: Dialect, daily_change: DailyChange, last: Sighting? = none }
+
+pub fn Gauge.new(dialect: Dialect, daily_change: DailyChange) -> Gauge {
+  Gauge { dialect, daily_change }
+}
+
+// A short level is the remainder of the whole one, when it's divided by this.
+table short_level_modulus(dialect: Dialect) -> Int {
+  :thailand or :vietnam          => 100
+  :myanmar or :laos or :cambodia => 1000
+}
+
+// The level that arrived last counts, whatever its time. If the latest time counted, one telegram
+// with a wrong year would hold a station's record for good.
+pub fn Gauge.remember(edit self, level: Level, time: Moment) {
+  claim @last == Sighting { level, time }
+
+  @last = Sighting { level, time }
+}
+
+// Returns the level that ends in these digits, which then becomes the last level.
+pub fn Gauge.restore(edit self, digits: Field, time: Moment) -> Level fails Refusal {
+  // It succeeds just when exactly one level fits, and returns that one.
+  claim if succeeds {
+    every level: Level { (old self).fits(level, digits, time) == (level == result) }
+  }
+
+  claim if fails :no_level_fits | :no_last_level | :too_many_digits {
+    every level: Level { not (old self).fits(level, digits, time) }
+  }
+
+  claim if fails :several_levels_fit {
+    any level: Level {
+      (old self).fits(level, digits, time)
+        and (old self).fits(level + short_level_modulus(@dialect), digits, time)
+    }
+  }
+
+  // A refused level is never used to restore another.
+  claim if succeeds {
+    @last == Sighting { level: result, time }
+  } else {
+    @last is none or @last == old @last
+  }
+
+  modulus = short_level_modulus(@dialect)
+  if digits >= modulus { fail :too_many_digits }
+  last = @last else fail :no_last_level
+
+  change = @allowed_change(days_apart(last.time, time))
+  lowest = max(last.level - change, 0)
+  highest = min(last.level + change, missing_field - 1)
+  level = lowest + (digits - lowest).floor_mod(modulus)
+  if level > highest {
+    // The river has moved further than it should. If the last level were kept, a wrong level would
+    // come within reach as the days passed.
+    @last = none
+    fail :no_level_fits
+  }
+
+  if level + modulus <= highest {
+    prove @fits(level, digits, time) and @fits(level + modulus, digits, time)
+    fail :several_levels_fit
+  }
+
+  @remember(level, time)
+  level
+}
+
+// In whole steps of the dialect's unit.
+fn Gauge.allowed_change(self, days: Int) -> Int {
+  unit = units.usual_unit(@dialect, :level)
+  @daily_change * 10 * days * unit.denominator / unit.numerator
+}
+
+// Part of a day counts as a whole one, and so does no time at all.
+fn days_apart(a: Moment, b: Moment) -> Int {
+  claim result >= 1 and (a - b).ms().abs() <= result * 86_400_000
+  claim result == 1 or (a - b).ms().abs() > (result - 1) * 86_400_000
+
+  max((a - b).ms().abs().ceil_div(24h.ms()), 1)
+}
+
+// Whether this is a level that ends in these digits, and lies within the allowed change of the
+// last.
+spec fn Gauge.fits(self, level: Int, digits: Int, time: Moment) -> Bool {
+  last = @last else return false
+  micrometers = (level - last.level).abs() * if @dialect == :myanmar { 3048 } else { 10_000 }
+  0 <= level < missing_field
+    and level % short_level_modulus(@dialect) == digits
+    and micrometers <= @daily_change * 10_000 * days_apart(last.time, time)
+}
