@@ -1,0 +1,37 @@
+// The list of stations, which gives each one's allowed change.
+import csv
+import ./dialects { Dialect }
+import ./gauge { DailyChange, Gauge }
+import ./words { Group, first_digit }
+
+// The first digit is the country's. No month or time group begins with one of these, so a heading
+// that has lost a group can't pass for a whole one.
+pub type Station = Int where 40_000 <= it <= 89_999
+
+pub fn dialect_of(station: Station) -> Dialect {
+  claim result.country == first_digit(station)
+
+  Dialect.all[first_digit(station) - 4]
+}
+
+data Entry { station: Station, allowed_change_cm_per_day: DailyChange }
+
+Entry is csv.Csv
+
+pub data ListedTwice { station: Station }
+
+ListedTwice is Shown {
+  fn text(self) -> LogLine { "station {@station} is listed twice" }
+}
+
+pub type Gauges = Map<Station, Gauge>
+
+pub fn parse(text: Str) -> Gauges {
+  var gauges: Gauges = Map()
+  for entry in csv.decode<Entry>(text, ',') {
+    if gauges.has(entry.station) { fail ListedTwice { station: entry.station } }
+    gauges[entry.station] = Gauge.new(dialect_of(entry.station), entry.allowed_change_cm_per_day)
+  }
+
+  gauges
+}

@@ -1,0 +1,24 @@
+const header = "station,allowed_change_cm_per_day\n"
+
+test "each station gets a gauge in its country's dialect" {
+  gauges = parse(header + "40000,0\n51201,50\n89999,99999\n")
+  expect gauges.keys() == [40_000, 51_201, 89_999]
+  expect gauges.keys().map(station => dialect_of(station)) == [:myanmar, :laos, :vietnam]
+}
+
+test "other columns are ignored" {
+  expect parse("name,station,allowed_change_cm_per_day\r\nPakse,51201,50\r\n").has(51_201)
+}
+
+test "a station can't be listed twice" {
+  expect parse(header + "51201,50\n51201,60\n") fails ListedTwice { station: 51_201 }
+}
+
+test "a wrong number is refused, and an allowed change has no default" {
+  row = each("39999,50", "90000,50", "51201,-1", "51201,100000", "51201,", "51201,0.5")
+  expect parse(header + row) fails csv.RecordError { line: 2, .. }
+}
+
+test "an empty file isn't a list of stations" {
+  expect parse(each("", "station\n51201\n", "51201,50\n")) fails
+}
