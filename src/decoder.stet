@@ -1,0 +1,150 @@
+// Gathers a feed's words into telegrams, and turns each into readings and doubts.
+//
+// A telegram begins at a call sign. It ends at an end sign, or if that's lost, at the next call
+// sign. Nothing in it is believed until then, since its closing has to agree with its heading.
+import ./dialects { Dialect, Kind }
+import ./envelope { Envelope, closing_size, heading_size }
+import ./findings { Findings, Reading, Reason, Value }
+import ./gauge { Gauge }
+import ./placing { Clue }
+import ./stations { Gauges, Station }
+import ./units { Unit }
+import ./words { Field, Group, Word, field, first_digit, missing_field }
+
+const max_words = heading_size + placing.max_groups + closing_size
+
+// `words` has those that may be groups, which are the ones with five characters.
+type Telegram {
+  dialect: Dialect,
+  call_sign: Word,
+  words: [Word; max_words] = [Word { line: 0 }; max_words],
+  size: Size = 0,
+} where size <= max_words
+
+pub type Decoder { gauges: Gauges, telegram: Telegram? = none }
+
+pub fn Decoder.new(take gauges: Gauges) -> Decoder { Decoder { gauges } }
+
+pub fn Decoder.read(edit self, word: Word, edit found: Findings) {
+  if word.size == words.group_size {
+    @hold(word, edit found)
+  } else if Dialect.with_call_sign(word.bytes()) is some(dialect) {
+    @finish(edit found)
+    @telegram = Telegram { dialect, call_sign: word }
+  } else if @telegram is none {
+    found.doubt(word, :outside_telegram)
+  } else if word.is_end_sign() {
+    @finish(edit found)
+  } else {
+    // This may be noise, part of a group or several groups. So it holds no place, and whatever it
+    // has replaced counts as dropped.
+    found.doubt(word, :garbled)
+  }
+}
+
+// Ends the telegram that's open, if there is one. Call it when the feed ends.
+pub fn Decoder.finish(edit self, edit found: Findings) {
+  if @telegram is some(telegram) { telegram.decode(edit @gauges, edit found) }
+  @telegram = none
+}
+
+fn Decoder.hold(edit self, word: Word, edit found: Findings) {
+  edit telegram = @telegram else return found.doubt(word, :outside_telegram)
+  if telegram.size < max_words {
+    telegram.words[telegram.size] = word
+    telegram.size += 1
+    return
+  }
+
+  telegram.refuse(:too_many_groups, none, edit found)
+  found.doubt(word, :too_many_groups)
+  @telegram = none
+}
+
+fn Telegram.refuse(self, reason: Reason, station: Station?, edit found: Findings) {
+  found.doubt(@call_sign, reason, station)
+  for word in @words[..@size] { found.doubt(word, reason, station) }
+}
+
+fn Telegram.decode(self, edit gauges: Gauges, edit found: Findings) {
+  var groups: [Group?; max_words] = [none; max_words]
+  for at in 0..@size { groups[at] = @words[at].group }
+  opened = envelope.open(@dialect, groups[..@size]) catch fault {
+    return @refuse(Reason.of_fault(fault), none, edit found)
+  }
+
+  station = opened.station
+  edit station_gauge =
+    gauges.get(station) else return @refuse(:unknown_station, station, edit found)
+
+  body = @words[heading_size..@size - closing_size]
+  var clues: [Clue; placing.max_groups] = [0; placing.max_groups]
+  for at, word in body { clues[at] = clue(@dialect, word) }
+  places = placing.place(@dialect, clues[..body.size], opened.dropped)
+    else return @refuse(:not_in_table, station, edit found)
+
+  for at, word in body {
+    reading = read_word(@dialect, word, places.kind(at), opened, edit station_gauge) catch reason {
+      found.doubt(word, reason, station)
+      continue
+    }
+
+    if reading is some(each) { found.readings.push(each) }
+  }
+
+  sum = @words[@size - 1]
+  if sum.group is none { found.doubt(sum, :garbled, station) }
+  for _ in 0..opened.dropped {
+    found.doubt(Word { line: @call_sign.line }, :dropped, station)
+  }
+}
+
+// Returns none if the word is garbled, as it is if it begins like a sign but isn't one.
+fn readable_group(dialect: Dialect, word: Word) -> Group? {
+  group = try word.group
+  digit = first_digit(group)
+  if dialect.is_sign_digit(digit) and group != digit * 11_111 { none } else { group }
+}
+
+fn clue(dialect: Dialect, word: Word) -> Clue {
+  first_digit(readable_group(dialect, word) else return placing.unreadable)
+}
+
+// Returns none for a sign.
+fn read_word(
+  dialect: Dialect,
+  word: Word,
+  placed: Kind?,
+  opened: Envelope,
+  edit station_gauge: Gauge,
+) -> Reading? fails Reason {
+  group = readable_group(dialect, word) else fail :garbled
+  kind = placed else fail :meaning_unsure
+  (measurement, unit) = try units.meaning(dialect, kind)
+  value = read_value(kind, unit, field(group), opened.time, edit station_gauge) catch refusal {
+    fail Reason.of_refusal(refusal)
+  }
+
+  Envelope { station, time, is_checked, .. } = opened
+  Reading { station, time, measurement, value, is_checked }
+}
+
+fn read_value(
+  kind: Kind,
+  unit: Unit,
+  digits: Field,
+  time: Moment,
+  edit station_gauge: Gauge,
+) -> Value {
+  // A reading that wasn't taken never becomes a number, or the station's last level.
+  claim (succeeds and result == :missing) == (digits == 9999)
+  claim if digits == 9999 { station_gauge == old station_gauge }
+
+  if digits == missing_field { return :missing }
+  if kind == :short_level {
+    return :restored(unit.convert(station_gauge.restore(digits, time)))
+  }
+
+  if kind == :level { station_gauge.remember(digits, time) }
+  :observed(unit.convert(digits))
+}

@@ -1,0 +1,135 @@
+import ./samples { telegram }
+
+pub fn decode_feed(feed: [u8]) -> Findings {
+  var splitter = words.Splitter.new(), found = Findings {}
+  var decoder = Decoder.new(stations.parse(samples.station_list))
+  splitter.split(feed, word => decoder.read(word, edit found))
+  splitter.finish(word => decoder.read(word, edit found))
+  decoder.finish(edit found)
+  found
+}
+
+fn values(feed: Str) -> List<(units.Measurement, Value)> {
+  decode_feed(feed).readings.map(reading => (reading.measurement, reading.value))
+}
+
+fn doubts(feed: Str) -> Text {
+  decode_feed(feed).doubts
+    .map(doubt => "{doubt.word.bytes().utf8_lossy()}:{doubt.reason}")
+    .join(" ")
+}
+
+fn is_refused(feed: Str, reason: Reason) -> Bool {
+  found = decode_feed(feed)
+  found.readings.is_empty()
+    and found.doubts.map(doubt => doubt.reason) == List.filled(feed.words().count() - 1, reason)
+}
+
+test "a whole telegram gives checked readings and no doubts" {
+  time = Moment.from_seconds(1_799_280_000)  // This is midnight UTC on 7 January 2027.
+  reading = Reading {
+    station: 51_201,
+    time,
+    measurement: :level,
+    value: :observed(8450),
+    is_checked: true,
+  }
+
+  expect decode_feed(telegram(51_201, "10845")) == Findings { readings: [reading] }
+}
+
+test "the table changes with each call sign" {
+  expect values(telegram(51_201, "10125") + telegram(61_301, "10125") + telegram(71_401, "00125"))
+    == [(:level, :observed(1250)), (:rain, :observed(12_500)), (:level, :observed(1250))]
+}
+
+test "a missing reading, a zero and a group that's left out are three things" {
+  expect values(telegram(51_201, "99999 {each("1////", "19999")}")) == [(:rain, :missing)]
+  expect values(telegram(51_201, "99999 10000")) == [(:rain, :observed(0))]
+  expect values(telegram(51_201, "99999")) == []
+}
+
+test "each station's short level is restored from its own last level" {
+  feed = telegram(51_201, "11990")
+    + telegram(51_202, "10020")
+    + telegram(51_201, "20015", day: 8)
+    + telegram(51_202, "20015", day: 8)
+  expect values(feed)[2..] == [(:level, :restored(20_150)), (:level, :restored(150))]
+}
+
+test "a missing level leaves the last level alone" {
+  feed =
+    telegram(51_201, "11990") + telegram(51_201, each("1////", "2////")) + telegram(51_201, "20015")
+  expect values(feed)[1..] == [(:level, :missing), (:level, :restored(20_150))]
+}
+
+test "a level that can't be restored is doubtful, and the rest is read" {
+  feed = telegram(51_201, "20845 33120")
+  expect values(feed) == [(:discharge, :observed(3_120_000))]
+  expect doubts(feed) == "20845:no_last_level"
+}
+
+test "the groups after a garbled one are read, but unchecked" {
+  feed = telegram(51_201, "10845 33120 40254 99999 10125").replace("33120", "33?20")
+  expect values(feed) == [
+    (:level, :observed(8450)),
+    (:water_temperature, :observed(25_400)),
+    (:rain, :observed(12_500)),
+  ]
+  expect decode_feed(feed).readings.all(reading => not reading.is_checked)
+  expect doubts(feed) == "33?20:garbled"
+}
+
+test "rain isn't taken for a level when its section's sign is lost" {
+  feed = telegram(51_201, "99999 10125")
+  expect values(feed.replace("99999 ", "")) == []
+  expect doubts(feed.replace("99999 ", "")) == "10125:meaning_unsure :dropped"
+  expect values(feed.replace("99999", "9?999")) == [(:rain, :observed(12_500))]
+}
+
+test "groups that run together are counted as dropped" {
+  feed = telegram(51_201, "10845 33120 40254 99999 10125").replace("33120 ", "33120")
+  expect values(feed) == [(:level, :observed(8450)), (:rain, :observed(12_500))]
+  expect doubts(feed) == "3312040254:garbled :dropped :dropped"
+}
+
+test "noise between groups costs nothing" {
+  feed = telegram(51_201, "10845 33120")
+  expect decode_feed(feed.replace(" ", " ## ")).readings == decode_feed(feed).readings
+}
+
+test "a group that only begins like a sign is garbled" {
+  expect doubts(telegram(51_201, "10845 91234")) == "91234:garbled"
+}
+
+test "a garbled sum is listed" {
+  expect doubts("LAO 01027 51201 07070 51201 07070 1756?=") == "1756?:garbled"
+}
+
+test "a telegram that has lost its end sign is still read" {
+  feed = telegram(51_201, "10845") + telegram(51_202, "10020")
+  expect decode_feed(feed.replace("=", "")) == decode_feed(feed)
+}
+
+test "a refused telegram has each of its words listed" {
+  expect is_refused(telegram(51_201, "10845").replace("10845", "10846"), :wrong_sum)
+  expect is_refused(telegram(51_201, "10845").replace("LAO", "KHM"), :bad_heading)
+  expect is_refused(telegram(51_299, "10845"), :unknown_station)
+  expect is_refused(telegram(51_201, "33120 10845 70000"), :not_in_table)
+}
+
+test "the start of one station's telegram isn't joined to the end of another's" {
+  first = telegram(51_201, "10845 33120")
+  second = telegram(51_202, "10020 30450")
+  expect is_refused(
+    first.cut_text("33120").0 + "30450" + (second.cut_text("30450").1 else ""),
+    :bad_closing,
+  )
+}
+
+test "a telegram that never ends isn't kept" {
+  found = decode_feed("LAO" + " 10845".repeat(100) + " " + telegram(51_201, "10845"))
+  expect found.doubts.count(doubt => doubt.reason == :too_many_groups) == 17
+  expect found.doubts.count(doubt => doubt.reason == :outside_telegram) == 84
+  expect found.readings.size == 1
+}

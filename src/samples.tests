@@ -1,0 +1,21 @@
+// Stations and telegrams for the other tests to use.
+
+pub const station_list = """
+  station,allowed_change_cm_per_day
+  41001,50
+  51201,50
+  51202,50
+  61301,30
+  71401,50
+  81501,30
+  """
+
+// Puts a heading and a closing around a body, as a station would. It's sent in January 2027.
+pub fn telegram(station: Int, body: Str, day: Int = 7, hour: Int = 7) -> Text {
+  call_sign = ["MMR", "LAO", "THA", "KHM", "VNM"][station / 10_000 - 4]
+  month = if call_sign == "THA" { "01570" } else { "01027" }
+  repeated = "{station} {day.zero_pad(2)}{hour.zero_pad(2)}{body.words().count()}"
+  groups = "{month} {repeated} {body} {repeated}".words().list()
+  sum = groups.sum(group => group.replace("/", "9").to_int() else panic("{group} isn't a group"))
+  "{call_sign} {groups.join(" ")} {(sum % 100_000).zero_pad(5)} =\n"
+}
