@@ -1,3 +1,5 @@
+import ./samples { all_bodies }
+
 fn kinds_of(dialect: Dialect, clues: [Clue], dropped: Count = 0) -> List<Kind?>? {
   placing = try place(dialect, clues, dropped)
   List.filled_by(clues.size, index => placing.kind(index))
@@ -30,22 +32,6 @@ test "a group is left unplaced, if a lost sign would have changed its meaning" {
 
   // The discharge could have followed 88888.
   expect kinds_of(:laos, [1, 3], dropped: 1) == [:level, none]
-}
-
-// Every body that a dialect allows, as each group's first digit and kind.
-fn all_bodies(dialect: Dialect) -> List<List<(Int, Kind)>> {
-  var bodies: List<List<(Int, Kind)>> = [[]], at = 0
-  while at < bodies.size {
-    body = copy bodies[at]
-    for digit in 0..10 {
-      kind = dialect.next(body.last()?.1 else :heading, digit) else continue
-      bodies.push(body + [(digit, kind)])
-    }
-
-    at += 1
-  }
-
-  bodies
 }
 
 // Does each kind of damage to each group of each body, and notes which kinds left which clues.

@@ -1,4 +1,5 @@
 // Stations and telegrams for the other tests to use.
+import ./dialects { Dialect, Kind }
 
 pub const station_list = """
   station,allowed_change_cm_per_day
@@ -18,4 +19,20 @@ pub fn telegram(station: Int, body: Str, day: Int = 7, hour: Int = 7) -> Text {
   groups = "{month} {repeated} {body} {repeated}".words().list()
   sum = groups.sum(group => group.replace("/", "9").to_int() else panic("{group} isn't a group"))
   "{call_sign} {groups.join(" ")} {(sum % 100_000).zero_pad(5)} =\n"
+}
+
+// Every body that a dialect allows, as each group's first digit and kind.
+pub fn all_bodies(dialect: Dialect) -> List<List<(Int, Kind)>> {
+  var bodies: List<List<(Int, Kind)>> = [[]], at = 0
+  while at < bodies.size {
+    body = copy bodies[at]
+    for digit in 0..10 {
+      kind = dialect.next(body.last()?.1 else :heading, digit) else continue
+      bodies.push(body + [(digit, kind)])
+    }
+
+    at += 1
+  }
+
+  bodies
 }

@@ -1,0 +1,154 @@
+// Damages feeds whose true readings are known, and expects that nothing false is ever reported.
+import ./decoder { Decoder }
+import ./dialects { Dialect, Kind }
+import ./findings { Findings, Reading }
+import ./samples { all_bodies, telegram }
+import ./stations
+import ./units { Measurement }
+import ./words { Splitter }
+
+const gauges = stations.parse(samples.station_list)
+
+fn decode(feed: [u8]) -> Findings {
+  var splitter = Splitter.new(), feed_decoder = Decoder.new(gauges), found = Findings {}
+  splitter.split(feed, word => feed_decoder.read(word, edit found))
+  splitter.finish(word => feed_decoder.read(word, edit found))
+  feed_decoder.finish(edit found)
+  found
+}
+
+data Fact { station: Int, time: Moment, measurement: Measurement, value: Int? }
+
+fn fact(reading: Reading) -> Fact {
+  value: Int? = match reading.value {
+    :observed(number) | :restored(number) => number
+    :missing => none
+  }
+
+  Fact { station: reading.station, time: reading.time, measurement: reading.measurement, value }
+}
+
+data Sent { text: Text, facts: List<Fact> }
+
+// No two kinds of group, stations or days have the same value, so one that has moved will show.
+fn send(station: Int, body: [(Int, Kind)], day: Int) -> Sent {
+  dialect = stations.dialect_of(station)
+  time =
+    Moment.from_seconds(1_798_761_600 + (day - 1) * 86_400 + 7 * 3600 - dialect.utc_offset * 60)
+  var groups = List<Text>(), facts = List<Fact>()
+  for (digit, kind) in body {
+    (measurement, unit) = units.meaning(dialect, kind) else {
+      groups.push("{digit}".repeat(5))
+      continue
+    }
+
+    field =
+      (if measurement == :level { 1985 } else { 317 * Int(kind) }) + station % 10 * 10 + day * 2
+    omitted = if kind != :short_level {
+      10_000
+    } else if dialect is :thailand | :vietnam {
+      100
+    } else {
+      1000
+    }
+
+    is_missing = kind == :water_temperature and day % 2 == 0
+    groups.push(if is_missing { "{digit}////" } else { "{digit}{(field % omitted).zero_pad(4)}" })
+    value: Int? = if is_missing { none } else { unit.convert(field) }
+    facts.push(Fact { station, time, measurement, value })
+  }
+
+  Sent { text: telegram(station, groups.join(" "), day: day), facts }
+}
+
+// One telegram that gives a station's level, the one to be damaged, and one from a neighbor.
+data Scene { first: Sent, middle: Sent, last: Sent }
+
+fn scenes(dialect: Dialect) -> List<Scene> {
+  station = gauges.keys().first_where(number => stations.dialect_of(number) == dialect)
+    else panic("each dialect has a station")
+  first = send(station, fullest_body(dialect), 1)
+  last = send(51_202, fullest_body(:laos), 2)
+  all_bodies(dialect).map(body => Scene { first, middle: send(station, body, 2), last })
+}
+
+fn fullest_body(dialect: Dialect) -> List<(Int, Kind)> {
+  bodies = all_bodies(dialect).filter(body => body.any(group => group.1 == :level))
+  bodies.max_by(body => body.size) else panic("each dialect has a level")
+}
+
+fn Scene.feed(self) -> Text { @first.text + @middle.text + @last.text }
+fn Scene.facts(self) -> List<Fact> { @first.facts + @middle.facts + @last.facts }
+
+// Nothing is false. If anything's lost there's a doubt, unless a telegram has left no trace at all.
+fn Scene.survives(self, feed: [u8]) -> Bool {
+  found = decode(feed)
+  truth = @facts()
+  has_vanished = feed.words().list() == (@first.text + @last.text).bytes.words().list()
+  found.readings.all(reading => truth.has(fact(reading)))
+    and (found.readings.size == truth.size or not found.doubts.is_empty() or has_vanished)
+}
+
+// The same, and the telegrams on each side are read in full.
+fn Scene.survives_with(self, middle: Str) -> Bool {
+  feed = @first.text + middle + "\n" + @last.text
+  facts = decode(feed).readings.map(reading => fact(reading))
+  @survives(feed) and (@first.facts + @last.facts).all(each => facts.has(each))
+}
+
+test "every body of every dialect is read exactly" {
+  for scene in scenes(each(Dialect.all)) {
+    found = decode(scene.feed())
+    expect found.readings.map(reading => fact(reading)) == scene.facts()
+    expect found.doubts.is_empty()
+  }
+}
+
+// What a word may turn into, with the space after it.
+fn manglings(word: Str) -> List<Text> {
+  var found: List<Text> = ["", word, "{word} {word} ", "{word}7 ", "{word[1..]} ", "?{word[1..]} "]
+  found += ["{word[..1]} {word[1..]} ", "= ", "LAO ", "THA ", "51202 ", "{word[..1]}//// "]
+  for digit in 0..10 {
+    found += ["{digit}{word[1..]} ", "{word[..word.size - 1]}{digit} ", "{digit}".repeat(5) + " "]
+  }
+
+  found
+}
+
+test "whatever one word turns into, nothing false is reported and the next telegram is read" {
+  set_time_limit(120s)
+  for scene in scenes(each(Dialect.all)) {
+    sent = scene.middle.text.words().list()
+    for at, word in sent {
+      for mangled in manglings(word) {
+        middle = sent[..at].join(" ") + " " + mangled + sent[at + 1..].join(" ")
+        expect scene.survives_with(middle)
+      }
+    }
+  }
+}
+
+table Fate  | word: Str {
+  dropped   | ""
+  garbled   | "1?3?5"
+  shortened | "12"
+}
+
+test "however many words are dropped or unreadable, nothing false is reported" (
+  dialect: Dialect,
+  damage: List<(u8, Fate)>,
+) {
+  set_time_limit(120s)
+  for scene in scenes(dialect) {
+    var sent = scene.middle.text.words().list()
+    for (place, fate) in damage { sent[Int(place) % sent.size] = fate.word }
+
+    expect scene.survives_with(sent.join(" "))
+  }
+}
+
+test "after any noise, the next telegram is read" (noise: List<u8>) {
+  sent = send(51_202, fullest_body(:laos), 2)
+  found = decode(concat([noise, "\n", sent.text]))
+  expect found.readings.map(reading => fact(reading)) == sent.facts
+}
