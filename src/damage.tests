@@ -152,3 +152,20 @@ test "after any noise, the next telegram is read" (noise: List<u8>) {
   found = decode(concat([noise, "\n", sent.text]))
   expect found.readings.map(reading => fact(reading)) == sent.facts
 }
+
+test "wherever the line goes dead and comes back, nothing false is reported" {
+  set_time_limit(120s)
+  dialect = each(Dialect.all)
+  for index, scene in scenes(dialect) {
+    // There are thousands of cuts for each body, so this takes a spread of them.
+    if index % 8 != 7 { continue }
+    feed = scene.feed()
+    truth = scene.facts()
+    for from in 0..scene.first.text.size + scene.middle.text.size {
+      for to in from + 1..feed.size {
+        cut = feed[..from] + feed[to..]
+        for reading in decode(cut).readings { expect truth.has(fact(reading)) }
+      }
+    }
+  }
+}

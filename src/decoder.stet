@@ -6,7 +6,7 @@ import ./dialects { Dialect, Kind }
 import ./envelope { Envelope, closing_size, heading_size }
 import ./findings { Findings, Reading, Reason, Value }
 import ./gauge { Gauge }
-import ./placing { Clue }
+import ./placing { Clue, Count, Placing }
 import ./stations { Gauges, Station }
 import ./units { Unit }
 import ./words { Field, Group, Word, field, first_digit, missing_field }
@@ -84,7 +84,7 @@ fn Telegram.decode(self, edit gauges: Gauges, edit found: Findings) {
     else return @refuse(:not_in_table, station, edit found)
 
   for at, word in body {
-    reading = read_word(@dialect, word, places.kind(at), opened, edit station_gauge) catch reason {
+    reading = read_word(@dialect, word, places, at, opened, edit station_gauge) catch reason {
       found.doubt(word, reason, station)
       continue
     }
@@ -114,13 +114,19 @@ fn clue(dialect: Dialect, word: Word) -> Clue {
 fn read_word(
   dialect: Dialect,
   word: Word,
-  placed: Kind?,
+  places: Placing,
+  at: Count,
   opened: Envelope,
   edit station_gauge: Gauge,
 ) -> Reading? fails Reason {
   group = readable_group(dialect, word) else fail :garbled
-  kind = placed else fail :meaning_unsure
+  kind = places.kind(at) else fail :meaning_unsure
   (measurement, unit) = try units.meaning(dialect, kind)
+
+  // If the line went dead in this group and came back in a later one, it has that one's last
+  // digits.
+  if places.may_precede_gap[at] { fail :next_to_gap }
+
   value = read_value(kind, unit, field(group), opened.time, edit station_gauge) catch refusal {
     fail Reason.of_refusal(refusal)
   }

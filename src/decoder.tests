@@ -89,8 +89,14 @@ test "rain isn't taken for a level when its section's sign is lost" {
 
 test "groups that run together are counted as dropped" {
   feed = telegram(51_201, "10845 33120 40254 99999 10125").replace("33120 ", "33120")
-  expect values(feed) == [(:level, :observed(8450)), (:rain, :observed(12_500))]
-  expect doubts(feed) == "3312040254:garbled :dropped :dropped"
+  expect values(feed) == []
+  expect doubts(feed) == "3312040254:garbled 10845:next_to_gap 10125:next_to_gap :dropped :dropped"
+}
+
+test "the halves of two groups aren't read as one" {
+  feed = telegram(51_201, "10845 33120 40254 99999").replace("845 33", "")
+  expect values(feed) == [(:water_temperature, :observed(25_400))]
+  expect doubts(feed) == "10120:next_to_gap :dropped"
 }
 
 test "noise between groups costs nothing" {

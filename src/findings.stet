@@ -22,6 +22,7 @@ pub type Reason =
   | dropped
   | outside_telegram
   | meaning_unsure
+  | next_to_gap
   | too_many_digits
   | no_last_level
   | no_level_fits

@@ -66,7 +66,11 @@ fn before(kinds: Kinds, by: Moves) -> Kinds {
 // by how many have arrived.
 type Grid = [[Kinds; max_groups + 1]; max_groups + 1]
 
-pub type Placing { possible: [Kinds; max_groups] }
+// For each group, the kinds that it could have, and whether the one sent after it could be dropped.
+pub type Placing {
+  possible: [Kinds; max_groups] = [0; max_groups],
+  pub readonly may_precede_gap: [Bool; max_groups] = [false; max_groups],
+}
 
 // Returns the kind of the group at this index, or none if it could be one of several.
 pub fn Placing.kind(self, index: Count) -> Kind? {
@@ -98,22 +102,24 @@ pub fn place(dialect: Dialect, clues: [Clue], dropped: Count) -> Placing? {
   if viable[0][0] & only(:heading) == 0 { return none }
 
   // Going forward: which of those can be reached from the heading?
-  var reached: Grid = [[0; max_groups + 1]; max_groups + 1]
-  var possible: [Kinds; max_groups] = [0; max_groups]
+  var reached: Grid = [[0; max_groups + 1]; max_groups + 1], placing = Placing {}
   reached[0][0] = only(:heading)
   for gone in 0..dropped + 1 {
     for at in 0..clues.size + 1 {
-      if at < clues.size {
-        kinds = after(reached[gone][at], table[clues[at]]) & viable[gone][at + 1]
-        reached[gone][at + 1] |= kinds
-        possible[at] |= kinds
-      }
-
       if gone < dropped {
         reached[gone + 1][at] |= after(reached[gone][at], table[unreadable])
+      }
+
+      if at == clues.size { break }
+
+      kinds = after(reached[gone][at], table[clues[at]]) & viable[gone][at + 1]
+      reached[gone][at + 1] |= kinds
+      placing.possible[at] |= kinds
+      if gone < dropped and after(kinds, table[unreadable]) & viable[gone + 1][at + 1] != 0 {
+        placing.may_precede_gap[at] = true
       }
     }
   }
 
-  Placing { possible }
+  placing
 }

@@ -34,34 +34,42 @@ test "a group is left unplaced, if a lost sign would have changed its meaning" {
   expect kinds_of(:laos, [1, 3], dropped: 1) == [:level, none]
 }
 
-// Does each kind of damage to each group of each body, and notes which kinds left which clues.
-fn kinds_by_clues(dialect: Dialect, size: Count) -> Map<List<Clue>, List<Set<Kind>>> {
-  var seen = Map<List<Clue>, List<Set<Kind>>>()
+// What one group that arrived may have been.
+data Origins { kinds: Set<Kind> = Set(), may_precede_gap: Bool = false }
+
+// Drops, garbles or keeps each group of each body, in every way, and notes what left which clues.
+fn origins_by_clues(dialect: Dialect, size: Count) -> Map<List<Clue>, List<Origins>> {
+  var seen = Map<List<Clue>, List<Origins>>()
   for body in all_bodies(dialect) {
     if body.size != size { continue }
     for damage in 0..3.pow(size) {
-      var clues = List<Clue>(), kinds = List<Kind>()
-      for at, (digit, kind) in body {
-        fate = damage / 3.pow(at) % 3
-        if fate == 0 { continue }
-        clues.push(if fate == 1 { digit } else { unreadable })
-        kinds.push(kind)
+      fates = List.filled_by(size, at => Fate.all[damage / 3.pow(at) % 3])
+      arrived = List.filled_by(size, at => at).filter(at => fates[at] != :dropped)
+      clues: List<Clue> =
+        arrived.map(at => if fates[at] == :kept { body[at].0 } else { unreadable })
+      edit origins = seen.get_or_insert(clues, List.filled(clues.size, Origins {}))
+      for index, at in arrived {
+        origins[index].kinds.add(body[at].1)
+        if fates.get(at + 1) == :dropped { origins[index].may_precede_gap = true }
       }
-
-      edit sets = seen.get_or_insert(clues, List.filled(clues.size, Set<Kind>()))
-      for at, kind in kinds { sets[at].add(kind) }
     }
   }
 
   seen
 }
 
+type Fate = dropped | garbled | kept
+
 test "after any damage to any body, a group is placed exactly when its kind is certain" {
   dialect = each(Dialect.all)
   size = each(0..=max_groups)
-  for clues, sets in kinds_by_clues(dialect, size) {
-    certain = sets.map(kinds => if kinds.size == 1 { kinds.keys().first() } else { none })
-    expect kinds_of(dialect, clues, dropped: size - clues.size) == certain
+  for clues, origins in origins_by_clues(dialect, size) {
+    placing = place(dialect, clues, size - clues.size) else panic("a body left these clues")
+    for at, origin in origins {
+      expect placing.kind(at)
+        == if origin.kinds.size == 1 { origin.kinds.keys().first() } else { none }
+      expect placing.may_precede_gap[at] == origin.may_precede_gap
+    }
   }
 }
 
