@@ -13,7 +13,7 @@ import ./words { Field, Group, Word, field, first_digit, missing_field }
 
 const max_words = heading_size + placing.max_groups + closing_size
 
-// `words` has those that may be groups, which are the ones with five characters.
+// `words` has only those that stand for a group.
 type Telegram {
   dialect: Dialect,
   call_sign: Word,
@@ -26,7 +26,7 @@ pub type Decoder { gauges: Gauges, telegram: Telegram? = none }
 pub fn Decoder.new(take gauges: Gauges) -> Decoder { Decoder { gauges } }
 
 pub fn Decoder.read(edit self, word: Word, edit found: Findings) {
-  if word.size == words.group_size {
+  if stands_for_group(word) {
     @hold(word, edit found)
   } else if Dialect.with_call_sign(word.bytes()) is some(dialect) {
     @finish(edit found)
@@ -41,6 +41,10 @@ pub fn Decoder.read(edit self, word: Word, edit found: Findings) {
     found.doubt(word, :garbled)
   }
 }
+
+// A group that has lost or gained a character still shows where it was. If one is split, only one
+// of its parts can be this long.
+fn stands_for_group(word: Word) -> Bool { (word.size - words.group_size).abs() <= 1 }
 
 // Ends the telegram that's open, if there is one. Call it when the feed ends.
 pub fn Decoder.finish(edit self, edit found: Findings) {

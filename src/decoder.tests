@@ -70,14 +70,15 @@ test "a level that can't be restored is doubtful, and the rest is read" {
 }
 
 test "the groups after a garbled one are read, but unchecked" {
-  feed = telegram(51_201, "10845 33120 40254 99999 10125").replace("33120", "33?20")
+  garbled = each("33?20", "3320", "331120")
+  feed = telegram(51_201, "10845 33120 40254 99999 10125").replace("33120", garbled)
   expect values(feed) == [
     (:level, :observed(8450)),
     (:water_temperature, :observed(25_400)),
     (:rain, :observed(12_500)),
   ]
   expect decode_feed(feed).readings.all(reading => not reading.is_checked)
-  expect doubts(feed) == "33?20:garbled"
+  expect doubts(feed) == "{garbled}:garbled"
 }
 
 test "rain isn't taken for a level when its section's sign is lost" {
@@ -99,7 +100,7 @@ test "the halves of two groups aren't read as one" {
   expect doubts(feed) == "10120:next_to_gap :dropped"
 }
 
-test "noise between groups costs nothing" {
+test "a little noise between groups costs nothing" {
   feed = telegram(51_201, "10845 33120")
   expect decode_feed(feed.replace(" ", " ## ")).readings == decode_feed(feed).readings
 }
