@@ -25,7 +25,7 @@ pub type Decoder { gauges: Gauges, telegram: Telegram? = none }
 
 pub fn Decoder.new(take gauges: Gauges) -> Decoder { Decoder { gauges } }
 
-pub fn Decoder.read(edit self, word: Word, edit found: Findings) {
+pub inline fn Decoder.read(edit self, word: Word, edit found: Findings) {
   if stands_for_group(word) {
     @hold(word, edit found)
   } else if Dialect.with_call_sign(word.bytes()) is some(dialect) {
@@ -52,7 +52,7 @@ pub fn Decoder.finish(edit self, edit found: Findings) {
   @telegram = none
 }
 
-fn Decoder.hold(edit self, word: Word, edit found: Findings) {
+inline fn Decoder.hold(edit self, word: Word, edit found: Findings) {
   edit telegram = @telegram else return found.doubt(word, :outside_telegram)
   if telegram.size < max_words {
     telegram.words[telegram.size] = word

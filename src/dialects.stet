@@ -118,5 +118,11 @@ pub fn Dialect.next(self, previous: Kind, digit: Digit) -> Kind? {
 
 // Whether this dialect keeps a first digit for a sign.
 pub fn Dialect.is_sign_digit(self, digit: Digit) -> Bool {
-  @rows().any(each => each.digit == digit and each.kind is :section_sign | :flow_sign)
+  sign_digits[Int(self)] & (1 << digit) != 0
 }
+
+// Each dialect's, with a bit for each digit.
+const sign_digits: List<Int> = Dialect.all.map(dialect => {
+  signs = dialect.rows().filter(each => each.kind is :section_sign | :flow_sign)
+  signs.sum(sign => 1 << sign.digit)
+})

@@ -82,6 +82,30 @@ pub fn Placing.kind(self, index: Count) -> Kind? {
 pub fn place(dialect: Dialect, clues: [Clue], dropped: Count) -> Placing? {
   require clues.size + dropped <= max_groups
 
+  if dropped == 0 and not clues.has(unreadable) {
+    place_whole(dialect, clues)
+  } else {
+    place_damaged(dialect, clues, dropped)
+  }
+}
+
+// Most bodies are whole, and then there's only one way through the table.
+fn place_whole(dialect: Dialect, clues: [Clue]) -> Placing? {
+  require clues.size <= max_groups
+
+  var placing = Placing {}, kinds = only(:heading)
+  for at, clue in clues {
+    kinds = moves[Int(dialect)][clue][kinds.trailing_zeros()]
+    if kinds == 0 { return none }
+    placing.possible[at] = kinds
+  }
+
+  placing
+}
+
+fn place_damaged(dialect: Dialect, clues: [Clue], dropped: Count) -> Placing? {
+  require clues.size + dropped <= max_groups
+
   table = moves[Int(dialect)]
 
   // Going backward: from which kinds could the rest of the body have been sent?
