@@ -4,6 +4,9 @@
 // table that's that long and could have left what arrived. A group is placed only if they all give
 // it the same kind.
 import ./dialects { Dialect, Kind }
+import ./words { Digit }
+
+part proofs/placing
 
 pub const max_groups = 9  // The heading counts them in one digit.
 
@@ -15,35 +18,42 @@ pub type Clue = Int where 0 <= it <= unreadable
 pub const unreadable = 10
 
 // A set of kinds, with a bit for each.
-type Kinds = u16
+type Kinds = u16 where it < 1 << kind_count
 
 const kind_count = 12
 const every_kind: Kinds = (1 << kind_count) - 1
 
 fn only(kind: Kind) -> Kinds { u16(1) << Int(kind) }
 
+fn has(kinds: Kinds, kind: Kind) -> Bool { kinds & only(kind) != 0 }
+
 // For each kind of group, the kinds that the next can have if it gives some clue.
 type Moves = [Kinds; kind_count]
 
-// The state tables in the form that's quickest to follow, by dialect and then by clue.
-const moves: List<List<Moves>> = Dialect.all.map(dialect => {
-  List.filled_by(unreadable + 1, clue => moves_for(dialect, clue))
-})
+// A dialect's state table, by clue, in the form that's quickest to follow.
+type Table = [Moves; unreadable + 1]
 
-fn moves_for(dialect: Dialect, clue: Clue) -> Moves {
-  var found: Moves = [0; kind_count]
+const tables: List<Table> = Dialect.all.map(dialect => table_for(dialect))
+
+fn table_for(dialect: Dialect) -> Table {
+  var table: Table = [[0; kind_count]; unreadable + 1]
   for previous in Kind.all {
     for digit in 0..10 {
-      if clue != digit and clue != unreadable { continue }
-      if dialect.next(previous, digit) is some(kind) { found[Int(previous)] |= only(kind) }
+      kind = dialect.next(previous, digit) else continue
+      table[digit][Int(previous)] = only(kind)
+      table[unreadable][Int(previous)] |= only(kind)
     }
   }
 
-  found
+  table
 }
 
 // The kinds that can come right after one of `kinds`.
 fn after(kinds: Kinds, by: Moves) -> Kinds {
+  claim every from: Kind, to: Kind {
+    if has(kinds, from) and has(by[Int(from)], to) { has(result, to) }
+  }
+
   var found: Kinds = 0
   for kind in 0..kind_count {
     found |= if kinds & (u16(1) << kind) != 0 { by[kind] } else { 0 }
@@ -54,6 +64,10 @@ fn after(kinds: Kinds, by: Moves) -> Kinds {
 
 // The kinds that can come right before one of `kinds`.
 fn before(kinds: Kinds, by: Moves) -> Kinds {
+  claim every from: Kind, to: Kind {
+    if has(kinds, to) and has(by[Int(from)], to) { has(result, from) }
+  }
+
   var found: Kinds = 0
   for kind in 0..kind_count {
     found |= if kinds & by[kind] != 0 { u16(1) << kind } else { 0 }
@@ -74,6 +88,11 @@ pub type Placing {
 
 // Returns the kind of the group at this index, or none if it could be one of several.
 pub fn Placing.kind(self, index: Count) -> Kind? {
+  require index < max_groups
+  claim every kind: Kind {
+    if has(@possible[index], kind) { result is none or result == kind }
+  }
+
   kinds = @possible[index]
   if kinds.count_ones() == 1 { Kind.all[kinds.trailing_zeros()] } else { none }
 }
@@ -81,6 +100,13 @@ pub fn Placing.kind(self, index: Count) -> Kind? {
 // Returns none if no body in this dialect could have left these clues.
 pub fn place(dialect: Dialect, clues: [Clue], dropped: Count) -> Placing? {
   require clues.size + dropped <= max_groups
+
+  // Whichever body was sent, and whichever of its groups were lost, none is misplaced.
+  claim every body: List<Sent> {
+    if could_leave(body, dialect, clues, dropped) {
+      result is some(placing) and is_right(placing, body)
+    }
+  }
 
   if dropped == 0 and not clues.has(unreadable) {
     place_whole(dialect, clues)
@@ -92,12 +118,36 @@ pub fn place(dialect: Dialect, clues: [Clue], dropped: Count) -> Placing? {
 // Most bodies are whole, and then there's only one way through the table.
 fn place_whole(dialect: Dialect, clues: [Clue]) -> Placing? {
   require clues.size <= max_groups
+  claim every body: List<Sent> {
+    if is_whole(body, dialect, clues) { result is some(placing) and is_right(placing, body) }
+  }
 
   var placing = Placing {}, kinds = only(:heading)
   for at, clue in clues {
-    kinds = moves[Int(dialect)][clue][kinds.trailing_zeros()]
+    invariant every body: List<Sent> {
+      if is_whole(body, dialect, clues) {
+        kinds == only(kind_before(body, at))
+          and every done in 0..at { has(placing.possible[done], body[done].kind) }
+      }
+    }
+
+    prove every body: List<Sent> {
+      if is_whole(body, dialect, clues) {
+        tables[Int(dialect)][clue][kinds.trailing_zeros()] == only(body[at].kind)
+      }
+    } by {
+      whole_move(body, dialect, clues, at)
+    }
+
+    kinds = tables[Int(dialect)][clue][kinds.trailing_zeros()]
     if kinds == 0 { return none }
     placing.possible[at] = kinds
+  }
+
+  prove every body: List<Sent> {
+    if is_whole(body, dialect, clues) { is_right(placing, body) }
+  } by {
+    nothing_is_dropped(body)
   }
 
   placing
@@ -105,45 +155,176 @@ fn place_whole(dialect: Dialect, clues: [Clue]) -> Placing? {
 
 fn place_damaged(dialect: Dialect, clues: [Clue], dropped: Count) -> Placing? {
   require clues.size + dropped <= max_groups
-
-  table = moves[Int(dialect)]
-
-  // Going backward: from which kinds could the rest of the body have been sent?
-  var viable: Grid = [[0; max_groups + 1]; max_groups + 1]
-  viable[dropped][clues.size] = every_kind
-  for gone in reverse 0..dropped + 1 {
-    for at in reverse 0..clues.size + 1 {
-      if at > 0 {
-        viable[gone][at - 1] |= before(viable[gone][at], table[clues[at - 1]])
-      }
-
-      if gone > 0 {
-        viable[gone - 1][at] |= before(viable[gone][at], table[unreadable])
-      }
+  claim every body: List<Sent> {
+    if could_leave(body, dialect, clues, dropped) {
+      result is some(placing) and is_right(placing, body)
     }
   }
 
-  if viable[0][0] & only(:heading) == 0 { return none }
+  table = tables[Int(dialect)]
+  viable = viable_kinds(table, clues, dropped)
+  prove every body: List<Sent> {
+    if could_leave(body, dialect, clues, dropped) { has(viable[0][0], :heading) }
+  } by {
+    stays_viable(body, dialect, clues, dropped, viable, 0)
+  }
 
-  // Going forward: which of those can be reached from the heading?
-  var reached: Grid = [[0; max_groups + 1]; max_groups + 1], placing = Placing {}
-  reached[0][0] = only(:heading)
-  for gone in 0..dropped + 1 {
-    for at in 0..clues.size + 1 {
-      if gone < dropped {
-        reached[gone + 1][at] |= after(reached[gone][at], table[unreadable])
-      }
-
-      if at == clues.size { break }
-
-      kinds = after(reached[gone][at], table[clues[at]]) & viable[gone][at + 1]
-      reached[gone][at + 1] |= kinds
-      placing.possible[at] |= kinds
-      if gone < dropped and after(kinds, table[unreadable]) & viable[gone + 1][at + 1] != 0 {
-        placing.may_precede_gap[at] = true
-      }
+  if not has(viable[0][0], :heading) { return none }
+  reached = reached_kinds(table, clues, dropped)
+  placing = combine(reached, viable, table, clues, dropped)
+  prove every body: List<Sent> {
+    if could_leave(body, dialect, clues, dropped) { is_right(placing, body) }
+  } by {
+    prove every index in 0..body.size { is_right_at(placing, body, index) } by {
+      is_placed(body, dialect, clues, dropped, reached, viable, placing, index)
     }
   }
 
   placing
+}
+
+// A group can have each kind that's both reached and viable, however many were dropped before it.
+fn combine(reached: Grid, viable: Grid, table: Table, clues: [Clue], dropped: Count) -> Placing {
+  require clues.size + dropped <= max_groups
+  claim every at in 0..clues.size, gone in 0..dropped + 1 {
+    covers(
+      result.possible[at],
+      result.may_precede_gap[at],
+      reached,
+      viable,
+      table,
+      clues[at],
+      dropped,
+      gone,
+      at,
+    )
+  }
+
+  var placing = Placing {}
+  for at, clue in clues {
+    var possible: Kinds = 0, may_precede_gap = false
+    for gone in 0..dropped + 1 {
+      invariant every done in 0..gone {
+        covers(possible, may_precede_gap, reached, viable, table, clue, dropped, done, at)
+      }
+
+      kinds = after(reached[gone][at], table[clue]) & viable[gone][at + 1]
+      possible |= kinds
+      if gone < dropped and after(kinds, table[unreadable]) & viable[gone + 1][at + 1] != 0 {
+        may_precede_gap = true
+      }
+    }
+
+    placing.possible[at] = possible
+    placing.may_precede_gap[at] = may_precede_gap
+  }
+
+  placing
+}
+
+// The kinds that can be reached from the heading.
+fn reached_kinds(table: Table, clues: [Clue], dropped: Count) -> Grid {
+  require clues.size + dropped <= max_groups
+  claim is_reached_grid(result, table, clues, dropped)
+
+  var grid: Grid = [[0; max_groups + 1]; max_groups + 1]
+  for gone in 0..dropped + 1 {
+    for at in 0..clues.size + 1 { grid[gone][at] = reached_at(grid, table, clues, gone, at) }
+  }
+
+  grid
+}
+
+fn reached_at(grid: Grid, table: Table, clues: [Clue], gone: Count, at: Count) -> Kinds {
+  require at <= clues.size
+
+  if gone == 0 and at == 0 { return only(:heading) }
+  by_arrival = if at > 0 { after(grid[gone][at - 1], table[clues[at - 1]]) } else { 0 }
+  by_drop = if gone > 0 { after(grid[gone - 1][at], table[unreadable]) } else { 0 }
+  by_arrival | by_drop
+}
+
+// The kinds from which the rest of the body could have been sent.
+fn viable_kinds(table: Table, clues: [Clue], dropped: Count) -> Grid {
+  require clues.size + dropped <= max_groups
+  claim is_viable_grid(result, table, clues, dropped)
+
+  var grid: Grid = [[0; max_groups + 1]; max_groups + 1]
+  for gone in reverse 0..dropped + 1 {
+    invariant every g in gone..dropped + 1, a in 0..clues.size + 1 {
+      grid[g][a] == viable_at(grid, table, clues, dropped, g, a)
+    }
+
+    for at in reverse 0..clues.size + 1 {
+      invariant every g in gone + 1..dropped + 1, a in 0..clues.size + 1 {
+        grid[g][a] == viable_at(grid, table, clues, dropped, g, a)
+      }
+
+      invariant every a in at..clues.size + 1 {
+        grid[gone][a] == viable_at(grid, table, clues, dropped, gone, a)
+      }
+
+      grid[gone][at] = viable_at(grid, table, clues, dropped, gone, at)
+    }
+  }
+
+  grid
+}
+
+fn viable_at(
+  grid: Grid,
+  table: Table,
+  clues: [Clue],
+  dropped: Count,
+  gone: Count,
+  at: Count,
+) -> Kinds {
+  require clues.size <= max_groups, at <= clues.size
+
+  if gone == dropped and at == clues.size { return every_kind }
+  by_arrival = if at < clues.size { before(grid[gone][at + 1], table[clues[at]]) } else { 0 }
+  by_drop = if gone < dropped { before(grid[gone + 1][at], table[unreadable]) } else { 0 }
+  by_arrival | by_drop
+}
+
+// A group as it was sent, and whether it was dropped on the way.
+pub data Sent { digit: Digit, kind: Kind, is_dropped: Bool }
+
+// Whether the dialect allows this body, and it would leave these clues. Any of its groups may have
+// become unreadable.
+pub spec fn could_leave(body: [Sent], dialect: Dialect, clues: [Clue], dropped: Int) -> Bool {
+  body.size == clues.size + dropped
+    and arrived(body, body.size) == clues.size
+    and every index, sent in body {
+      dialect.next(kind_before(body, index), sent.digit) == sent.kind
+        and (sent.is_dropped
+          or (clues.get(arrived(body, index)) is some(clue)
+            and (clue == sent.digit or clue == unreadable)))
+    }
+}
+
+pub spec fn is_right(placing: Placing, body: [Sent]) -> Bool {
+  every index in 0..body.size { is_right_at(placing, body, index) }
+}
+
+// A group that arrived has its own kind or none, and is marked if the next was dropped.
+pub spec fn is_right_at(placing: Placing, body: [Sent], index: Int) -> Bool {
+  sent = body.get(index) else return false
+  if sent.is_dropped { return true }
+  at = arrived(body, index)
+  at < max_groups
+    and (placing.kind(at) is none or placing.kind(at) == sent.kind)
+    and (placing.may_precede_gap[at] or index + 1 == body.size or not body[index + 1].is_dropped)
+}
+
+// How many of the groups before this index weren't dropped.
+pub spec fn arrived(body: [Sent], index: Int) -> Int {
+  claim 0 <= result <= max(index, 0)
+
+  if not (0 < index <= body.size) { return 0 }
+  arrived(body, index - 1) + if body[index - 1].is_dropped { 0 } else { 1 }
+}
+
+pub spec fn kind_before(body: [Sent], index: Int) -> Kind {
+  if 0 < index <= body.size { body[index - 1].kind } else { :heading }
 }
