@@ -6,7 +6,7 @@ import ./dialects { Dialect, Kind }
 import ./envelope { Envelope, closing_size, heading_size }
 import ./findings { Findings, Reading, Reason, Value }
 import ./gauge { Gauge }
-import ./placing { Clue, Count, Placing }
+import ./placing { Clue, Index, Placing }
 import ./stations { Gauges, Station }
 import ./units { Unit }
 import ./words { Field, Group, Word, field, first_digit, missing_field }
@@ -119,7 +119,7 @@ fn read_word(
   dialect: Dialect,
   word: Word,
   places: Placing,
-  at: Count,
+  at: Index,
   opened: Envelope,
   edit station_gauge: Gauge,
 ) -> Reading? fails Reason {

@@ -57,9 +57,9 @@ pub fn open(dialect: Dialect, groups: [Group?]) -> Envelope fails Fault {
 
 // Changing any one group changes this.
 fn check_sum(groups: [Group?]) -> Group? {
-  var sum = 0
-  for group in groups { sum += try group }
-  sum % 100_000
+  var sum: Group = 0
+  for group in groups { sum = (sum + try group) % 100_000 }
+  sum
 }
 
 // Reads MMYYY and DDHHN, which are in the country's own calendar and time zone.

@@ -10,6 +10,9 @@ pub type Level = Field where it < missing_field
 // Centimeters a day. The largest is more than a level group can span.
 pub type DailyChange = Int where 0 <= it <= 99_999
 
+// No two Moments are further apart.
+type Days = Int where 1 <= it <= 14_000_000
+
 pub type Refusal = too_many_digits | no_last_level | no_level_fits | several_levels_fit
 
 data Sighting { level: Level, time: Moment }
@@ -84,14 +87,14 @@ pub fn Gauge.restore(edit self, digits: Field, time: Moment) -> Level fails Refu
 }
 
 // In whole steps of the dialect's unit.
-fn Gauge.allowed_change(self, days: Int) -> Int {
+fn Gauge.allowed_change(self, days: Days) -> Int {
   unit = units.usual_unit(@dialect, :level)
   @daily_change * 10 * days * unit.denominator / unit.numerator
 }
 
 // Part of a day counts as a whole one, and so does no time at all.
-fn days_apart(a: Moment, b: Moment) -> Int {
-  claim result >= 1 and (a - b).ms().abs() <= result * 86_400_000
+fn days_apart(a: Moment, b: Moment) -> Days {
+  claim (a - b).ms().abs() <= result * 86_400_000
   claim result == 1 or (a - b).ms().abs() > (result - 1) * 86_400_000
 
   max((a - b).ms().abs().ceil_div(24h.ms()), 1)
@@ -102,7 +105,8 @@ fn days_apart(a: Moment, b: Moment) -> Int {
 spec fn Gauge.fits(self, level: Int, digits: Int, time: Moment) -> Bool {
   last = @last else return false
   micrometers = (level - last.level).abs() * if @dialect == :myanmar { 3048 } else { 10_000 }
+  modulus = if @dialect is :thailand | :vietnam { 100 } else { 1000 }
   0 <= level < missing_field
-    and level % short_level_modulus(@dialect) == digits
+    and level % modulus == digits
     and micrometers <= @daily_change * 10_000 * days_apart(last.time, time)
 }

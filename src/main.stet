@@ -1,6 +1,10 @@
 // gauges --stations FILE [--doubts FILE] [FEED]
 //
 // Decodes a feed of river gauge telegrams as it arrives. README.md describes the format.
+
+// No feed can make an index, a sum or a conversion fail, here or in any module that this imports.
+must only panic explicitly
+
 import cli
 import io
 import system
@@ -36,7 +40,7 @@ fn check_doubts_file(options: Options) {
   }
 }
 
-type Output { doubts_file: Path?, doubt_count: Int = 0, buffer: List<u8> = [] }
+type Output { doubts_file: Path?, has_doubts: Bool = false, buffer: List<u8> = [] }
 
 // Writes the headers. A file of doubts that already has rows keeps them, and its header.
 fn Output.start(self) {
@@ -60,10 +64,10 @@ fn Output.write(edit self, edit found: Findings) {
 
   if not found.doubts.is_empty() {
     @buffer.clear()
-    if @doubts_file is none and @doubt_count == 0 { @buffer.extend(report.doubts_header) }
+    if @doubts_file is none and not @has_doubts { @buffer.extend(report.doubts_header) }
     report.add_doubts(edit @buffer, found.doubts)
     @write_doubts()
-    @doubt_count += found.doubts.size
+    @has_doubts = true
     found.doubts.clear()
   }
 }
@@ -78,8 +82,8 @@ fn Output.write_doubts(self) {
   }
 }
 
-// Returns how many doubts there were.
-fn run(options: Options) -> Int {
+// Returns whether there were any doubts.
+fn run(options: Options) -> Bool {
   var feed_decoder = Decoder.new(read_stations(options.stations))
   check_doubts_file(options)
   var feed = io.reader_or_stdin(options.feed?.path()) catch e { fail Failure.bad_input("{e}") }
@@ -99,12 +103,12 @@ fn run(options: Options) -> Int {
   splitter.finish(word => feed_decoder.read(word, edit found))
   feed_decoder.finish(edit found)
   output.write(edit found)
-  output.doubt_count
+  output.has_doubts
 }
 
 fn main() -> u8 {
   options = cli.read<Options>("gauges") catch e { return cli.report(e) }
-  doubt_count = run(options) catch failure {
+  has_doubts = run(options) catch failure {
     return match failure {
       :bad_input(message) => io.report(2, "gauges: {system.unquoted_line(message)}")
       :lost_output(message) =>
@@ -112,5 +116,5 @@ fn main() -> u8 {
     }
   }
 
-  if doubt_count > 0 { 1 } else { 0 }
+  if has_doubts { 1 } else { 0 }
 }

@@ -11,6 +11,7 @@ part proofs/placing
 pub const max_groups = 9  // The heading counts them in one digit.
 
 pub type Count = Int where 0 <= it <= max_groups
+pub type Index = Int where 0 <= it < max_groups
 
 // All that placing knows of a group: its first digit, or `unreadable`.
 pub type Clue = Int where 0 <= it <= unreadable
@@ -87,8 +88,7 @@ pub type Placing {
 }
 
 // Returns the kind of the group at this index, or none if it could be one of several.
-pub fn Placing.kind(self, index: Count) -> Kind? {
-  require index < max_groups
+pub fn Placing.kind(self, index: Index) -> Kind? {
   claim every kind: Kind {
     if has(@possible[index], kind) { result is none or result == kind }
   }

@@ -101,5 +101,6 @@ fn five_digits(bytes: u64) -> Group? {
   if (digits | (digits + 0x06_0606_0606)) & 0xf0_f0f0_f0f0 != 0 { return none }
 
   pairs = digits * 10 + (digits >> 8)
+  prove pairs & 0xff < 100 and (pairs >> 16) & 0xff < 100 and digits >> 32 < 10 by bits
   Int(pairs & 0xff) * 1000 + Int((pairs >> 16) & 0xff) * 10 + Int(digits >> 32)
 }
