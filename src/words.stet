@@ -95,12 +95,32 @@ fn read_group(text: [u8]) -> Group? {
 
 // Reads the five lowest bytes as digits, all at once. The lowest is the first.
 fn five_digits(bytes: u64) -> Group? {
+  claim (result is not none) == every place in 0..5 { 0 <= digit_at(bytes, place) <= 9 }
+  claim if result is some(group) {
+    group
+      == 10_000 * digit_at(bytes, 0)
+        + 1000 * digit_at(bytes, 1)
+        + 100 * digit_at(bytes, 2)
+        + 10 * digit_at(bytes, 3)
+        + digit_at(bytes, 4)
+  }
+
   digits = (bytes ^ 0x30_3030_3030) & 0xff_ffff_ffff
 
   // A byte is a digit if neither it nor six more than it reaches 16.
   if (digits | (digits + 0x06_0606_0606)) & 0xf0_f0f0_f0f0 != 0 { return none }
 
+  // This comes before the products, which would swamp its proof.
+  prove every place in 0..5 { 0 <= digit_at(bytes, place) <= 9 } by bits
+
   pairs = digits * 10 + (digits >> 8)
-  prove pairs & 0xff < 100 and (pairs >> 16) & 0xff < 100 and digits >> 32 < 10 by bits
+  prove Int(pairs & 0xff) == 10 * digit_at(bytes, 0) + digit_at(bytes, 1) by bits
+  prove Int((pairs >> 16) & 0xff) == 10 * digit_at(bytes, 2) + digit_at(bytes, 3) by bits
+  prove Int(digits >> 32) == digit_at(bytes, 4) by bits
   Int(pairs & 0xff) * 1000 + Int((pairs >> 16) & 0xff) * 10 + Int(digits >> 32)
 }
+
+// Which digit a byte is, if it is one.
+spec fn digit_at(bytes: u64, place: Place) -> Int { Int((bytes >> (8 * place)) & 0xff) - 48 }
+
+type Place = Int where 0 <= it < group_size
