@@ -1,3 +1,5 @@
+import ./samples
+
 fn kinds_of(dialect: Dialect, digits: [Digit]) -> List<Kind>? {
   var kinds = List<Kind>()
   for digit in digits {
@@ -62,4 +64,66 @@ test "no row hides another" {
       expect dialect.next(previous, each_row.digit) == each_row.kind
     }
   }
+}
+
+// README.md's table of dialects. A body takes at most one choice from each part, in order. It needs
+// the section's sign before anything from the second section.
+data Layout { first: List<Str>, sign: Digit, second: List<Str> }
+
+fn layout(dialect: Dialect) -> Layout {
+  match dialect {
+    :myanmar => Layout {
+      first: ["1 level|2 short_level", "3 discharge", "4 water_temperature"],
+      sign: 6,
+      second: ["3 rain", "4 air_temperature"],
+    }
+    :laos => Layout {
+      first: [
+        "1 level|2 short_level",
+        "3 discharge|8 flow_sign 3 flood_discharge",
+        "4 water_temperature",
+      ],
+      sign: 9,
+      second: ["1 rain", "2 evaporation", "4 air_temperature"],
+    }
+    :thailand => Layout {
+      first: ["1 rain", "2 evaporation", "3 air_temperature"],
+      sign: 5,
+      second: ["1 level|2 short_level", "3 discharge"],
+    }
+    :cambodia => Layout {
+      first: [
+        "0 level|1 short_level",
+        "2 discharge|6 flow_sign 2 reverse_discharge",
+        "3 water_temperature|3 water_temperature 3 air_temperature",
+      ],
+      sign: 7,
+      second: ["0 rain|0 rain 0 evaporation"],
+    }
+    :vietnam => Layout {
+      first: ["2 level|1 short_level", "4 discharge|7 flow_sign 4 reverse_discharge"],
+      sign: 8,
+      second: ["2 rain", "5 air_temperature"],
+    }
+  }
+}
+
+fn with_choices(take starts: List<Text>, parts: [Str]) -> List<Text> {
+  for part in parts {
+    starts += starts.flat_map(start => part.split('|').map(choice => "{start} {choice}"))
+  }
+
+  starts
+}
+
+test "each table allows just the bodies that README.md gives" {
+  dialect = each(Dialect.all)
+  Layout { first, sign, second } = layout(dialect)
+  firsts = with_choices([""], first)
+  expected = firsts + with_choices(firsts.map(body => "{body} {sign} section_sign"), second)
+
+  // A flow sign with nothing after it is allowed too, and says nothing.
+  bodies = samples.all_bodies(dialect).filter(body => body.last()?.1 != :flow_sign)
+  expect Set.of(bodies.map(body => body.map(((digit, kind)) => " {digit} {kind}").join("")))
+    == Set.of(expected)
 }
