@@ -20,3 +20,21 @@ owner's to overrule.
 5. No value that arrives is lost in silence: it becomes a reading, or it's listed as doubtful.
 6. Whatever the feed holds, the reader carries on, and reads the next whole telegram.
 7. However long the feed runs, the reader keeps only one telegram and one small record per station.
+
+## Other rules
+- The allowed change is the daily one times the days since the last level, before or after it. Part
+  of a day counts as a whole one, and so does no time at all.
+- The last level is the one that was written last, whatever its time, and checked or not.
+- A full level is taken as it's sent, however far it is from the last.
+- When no level fits, the last level is forgotten until a full one arrives.
+- Only a level that the dialect could send in full, from 0000 to 9998, counts as one that fits.
+- A year is 2000 plus its three digits, less 543 in Thailand.
+- A telegram that has lost its end sign is read at the next call sign, or when the feed ends.
+- A telegram that's sent twice is written twice. One that leaves no trace isn't noticed.
+- Spaces, tabs and line breaks all separate words. Call signs are in capitals.
+- A garbled word of four to six characters stands for one group. Any other is listed at once and
+  holds no place, so doubts aren't always in the feed's order.
+- A doubt shows a word's first 16 bytes, with `?` for anything but a letter, a digit, `/` or `=`. It
+  names a station only if both ends of the telegram did. A dropped group has its call sign's line.
+- A station can be listed only once, with an allowed change from 0 to 99,999.
+- `--doubts` takes a file, and not a named pipe, the feed or the stations file.

@@ -95,3 +95,38 @@ test "output that's lost makes the exit code 3" with scenarios {
     expect process.wait_for_exit(1m) == 3
   })
 }
+
+const example_stations: [u8] = embed "../example/stations.csv"
+const example_feed: [u8] = embed "../example/feed.txt"
+
+test "README.md's example" with scenarios {
+  readings = """
+    station,time,measurement,value,unit,status,checked
+    51201,2027-01-07T00:00:00Z,level,9.950,m,observed,yes
+    51201,2027-01-07T00:00:00Z,discharge,3120.000,m3/s,observed,yes
+    41001,2027-01-07T00:30:00Z,level,8.449,m,observed,yes
+    41001,2027-01-07T00:30:00Z,water_temperature,25.000,degC,observed,yes
+    61301,2027-01-07T00:00:00Z,rain,,mm,missing,yes
+    61301,2027-01-07T00:00:00Z,level,4.120,m,observed,yes
+    71401,2027-01-07T00:00:00Z,discharge,-8120.000,m3/s,observed,yes
+    51201,2027-01-08T00:00:00Z,level,10.120,m,restored,no
+    61301,2027-01-08T00:00:00Z,rain,12.500,mm,observed,no
+    61301,2027-01-08T00:00:00Z,level,4.200,m,restored,no
+    81501,2027-01-08T00:00:00Z,discharge,9250.000,m3/s,observed,yes
+
+    """
+  doubts = """
+    line,group,station,reason
+    5,33?80,51201,garbled
+    5,40254,51201,meaning_unsure
+    6,5?555,61301,garbled
+    7,10064,81501,no_last_level
+
+    """
+  with_tool(() => {
+    write_file("stations", example_stations)
+    write_file("feed", example_feed)
+    expect run_command("--stations stations feed")
+      == CommandResult { exit_code: 1, stdout: readings, stderr: doubts }
+  })
+}
