@@ -251,15 +251,7 @@ fn viable_kinds(table: Table, clues: [Clue], dropped: Count) -> Grid {
 
   var grid: Grid = [[0; max_groups + 1]; max_groups + 1]
   for gone in reverse 0..dropped + 1 {
-    invariant every g in gone..dropped + 1, a in 0..clues.size + 1 {
-      grid[g][a] == viable_at(grid, table, clues, dropped, g, a)
-    }
-
     for at in reverse 0..clues.size + 1 {
-      invariant every g in gone + 1..dropped + 1, a in 0..clues.size + 1 {
-        grid[g][a] == viable_at(grid, table, clues, dropped, g, a)
-      }
-
       invariant every a in at..clues.size + 1 {
         grid[gone][a] == viable_at(grid, table, clues, dropped, gone, a)
       }

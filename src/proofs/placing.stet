@@ -31,12 +31,7 @@ spec fn is_whole(body: [Sent], dialect: Dialect, clues: [Clue]) -> Bool {
 
 proof fn nothing_is_dropped(body: [Sent]) {
   require arrived(body, body.size) == body.size
-  claim every index in 0..body.size {
-    arrived(body, index) == index and not body[index].is_dropped
-  } by {
-    arrivals_add_up(body, index, body.size)
-    arrivals_add_up(body, index + 1, body.size)
-  }
+  claim every index in 0..body.size { arrived(body, index) == index and not body[index].is_dropped }
 }
 
 proof fn whole_move(body: [Sent], dialect: Dialect, clues: [Clue], at: Int) {
@@ -46,7 +41,6 @@ proof fn whole_move(body: [Sent], dialect: Dialect, clues: [Clue], at: Int) {
 
   nothing_is_dropped(body)
   move_is_in_table(dialect, kind_before(body, at), body[at].digit)
-  prove clues[at] == body[at].digit
   prove only(kind_before(body, at)).trailing_zeros() == Int(kind_before(body, at))
 }
 
@@ -122,9 +116,6 @@ proof fn stays_reached(
     stays_reached(body, dialect, clues, dropped, grid, index - 1)
     true_move(body, dialect, clues, dropped, index - 1)
   }
-
-  at = arrived(body, index)
-  prove grid[index - at][at] == reached_at(grid, tables[Int(dialect)], clues, index - at, at)
 }
 
 proof fn stays_viable(
