@@ -1,21 +1,9 @@
 // Damages feeds whose true readings are known, and expects that nothing false is ever reported.
-import ./decoder { Decoder }
 import ./dialects { Dialect, Kind }
-import ./findings { Findings, Reading }
-import ./samples { all_bodies, telegram }
+import ./findings { Reading }
+import ./samples { all_bodies, decode, gauges, telegram }
 import ./stations
 import ./units { Measurement }
-import ./words { Splitter }
-
-const gauges = stations.parse(samples.station_list)
-
-fn decode(feed: [u8]) -> Findings {
-  var splitter = Splitter.new(), feed_decoder = Decoder.new(gauges), found = Findings {}
-  splitter.split(feed, word => feed_decoder.read(word, edit found))
-  splitter.finish(word => feed_decoder.read(word, edit found))
-  feed_decoder.finish(edit found)
-  found
-}
 
 data Fact { station: Int, time: Moment, measurement: Measurement, value: Int? }
 

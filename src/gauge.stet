@@ -32,7 +32,7 @@ table short_level_modulus(dialect: Dialect) -> Int {
 // The level that arrived last counts, whatever its time. If the latest time counted, one telegram
 // with a wrong year would hold a station's record for good.
 pub fn Gauge.remember(edit self, level: Level, time: Moment) {
-  claim @last == Sighting { level, time }
+  claim self == Gauge { ..old self, last: Sighting { level, time } }
 
   @last = Sighting { level, time }
 }
@@ -55,11 +55,16 @@ pub fn Gauge.restore(edit self, digits: Field, time: Moment) -> Level fails Refu
     }
   }
 
-  // A refused level is never used to restore another.
+  // The last level is forgotten just when it has ruled out every level. A refused level is never
+  // used to restore another.
+  claim (fails :too_many_digits) == (digits >= short_level_modulus(@dialect))
+  claim (fails :no_last_level) == (old @last is none and not fails :too_many_digits)
   claim if succeeds {
-    @last == Sighting { level: result, time }
+    self == Gauge { ..old self, last: Sighting { level: result, time } }
+  } else if fails :no_level_fits {
+    self == Gauge { ..old self, last: none }
   } else {
-    @last is none or @last == old @last
+    self == old self
   }
 
   modulus = short_level_modulus(@dialect)

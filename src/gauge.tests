@@ -60,6 +60,13 @@ test "after a jump that's too large, waiting doesn't bring a wrong level within 
   expect gauge.restore(60, start + 48h) fails :no_last_level
 }
 
+test "a level that's unsure, or has too many digits, leaves the last level alone" {
+  var gauge = gauge_at(:thailand, 800, 50)
+  expect gauge.restore(50, start + 24h) fails :several_levels_fit
+  expect gauge.restore(810, start + 24h) fails :too_many_digits
+  expect gauge.restore(10, start + 24h) == 810
+}
+
 test "a level with a wrong year is forgotten at the next full one" {
   var gauge = Gauge.new(:laos, 50)
   gauge.remember(900, start + 24h * 36_500)

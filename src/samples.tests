@@ -1,5 +1,9 @@
 // Stations and telegrams for the other tests to use.
+import ./decoder { Decoder }
 import ./dialects { Dialect, Kind }
+import ./findings { Findings }
+import ./stations
+import ./words { Splitter }
 
 pub const station_list = """
   station,allowed_change_cm_per_day
@@ -10,6 +14,17 @@ pub const station_list = """
   71401,50
   81501,30
   """
+
+pub const gauges = stations.parse(station_list)
+
+// Reads a whole feed from those stations.
+pub fn decode(feed: [u8]) -> Findings {
+  var splitter = Splitter.new(), feed_decoder = Decoder.new(gauges), found = Findings {}
+  splitter.split(feed, word => feed_decoder.read(word, edit found))
+  splitter.finish(word => feed_decoder.read(word, edit found))
+  feed_decoder.finish(edit found)
+  found
+}
 
 // Puts a heading and a closing around a body, as a station would. It's sent in January 2027.
 pub fn telegram(station: Int, body: Str, day: Int = 7, hour: Int = 7) -> Text {

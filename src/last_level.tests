@@ -1,0 +1,130 @@
+// Follows each station's last level through a feed, beside a plain model of NOTES.md's rules.
+import ./findings { Reason, Value }
+import ./samples { decode, telegram }
+import ./stations { Station }
+import ./units
+
+// A level group follows `opening`, and begins with the digit `full` or `short`. It counts in steps
+// of so many micrometers.
+table Sender | station: Station | opening: Str | full: Int | short: Int | modulus: Int | step: Int {
+  myanmar    | 41_001           | ""           | 1         | 2          | 1000         | 3048
+  laos       | 51_201           | ""           | 1         | 2          | 1000         | 10_000
+  neighbor   | 51_202           | ""           | 1         | 2          | 1000         | 10_000
+  thailand   | 61_301           | "55555 "     | 1         | 2          | 100          | 10_000
+  cambodia   | 71_401           | ""           | 0         | 1          | 1000         | 10_000
+  vietnam    | 81_501           | ""           | 2         | 1          | 100          | 10_000
+}
+
+type Form = full | short | too_long | missing_full | missing_short
+type Damage = undamaged | garbled_sum | garbled_level | wrong_sum
+type Day = Int where 1 <= it <= 31
+type Level = Int where 1900 <= it <= 2100  // These are close enough that one often fits.
+
+data Report { sender: Sender, day: Day, level: Level, form: Form, damage: Damage = :undamaged }
+
+fn Report.text(self) -> Text {
+  group = match @form {
+    :full => "{@sender.full}{@level}"
+    :short => "{@sender.short}{(@level % @sender.modulus).zero_pad(4)}"
+    :too_long => "{@sender.short}{@level}"
+    :missing_full => "{@sender.full}////"
+    :missing_short => "{@sender.short}////"
+  }
+
+  sent = telegram(@sender.station, @sender.opening + group, day: @day)
+  sum_at = sent.size - "00000 =\n".size
+  level_at = sum_at - "00000 00000 00000 ".size
+  match @damage {
+    :undamaged => sent
+    :garbled_sum => sent[..sum_at] + "?" + sent[sum_at + 1..]
+    :garbled_level => sent[..level_at] + "?" + sent[level_at + 1..]
+    :wrong_sum =>
+      sent[..sum_at] + (if sent[sum_at] == '0' { "1" } else { "0" }) + sent[sum_at + 1..]
+  }
+}
+
+data Model {
+  last: Map<Station, (Int, Day)> = Map(),
+  values: List<(Station, Value)> = [],
+  refusals: List<(Station?, Reason)> = [],
+}
+
+fn Model.read(edit self, report: Report) {
+  if report.damage is :garbled_level | :wrong_sum { return }
+  station = report.sender.station
+  unit = units.usual_unit(stations.dialect_of(station), :level)
+  match report.form {
+    :missing_full | :missing_short => @values.push((station, :missing))
+    :too_long => @refusals.push((station, :too_many_digits))
+    :full => {
+      @last[station] = (report.level, report.day)
+      @values.push((station, :observed(unit.convert(report.level))))
+    }
+    :short => match @levels_that_fit(report) {
+      none => @refusals.push((station, :no_last_level))
+      some([]) => {
+        _ = @last.swap_remove(station)
+        @refusals.push((station, :no_level_fits))
+      }
+      some([level]) => {
+        @last[station] = (level, report.day)
+        @values.push((station, :restored(unit.convert(level))))
+      }
+      else => @refusals.push((station, :several_levels_fit))
+    }
+  }
+}
+
+fn Model.levels_that_fit(self, report: Report) -> List<Int>? {
+  sender = report.sender
+  (last, day) = try @last.get(sender.station)
+  centimeters = (if sender.modulus == 100 { 30 } else { 50 }) * max((report.day - day).abs(), 1)
+  var levels = List<Int>()
+  for level in report.level % sender.modulus..9999 by sender.modulus {
+    if (level - last).abs() * sender.step <= centimeters * 10_000 { levels.push(level) }
+  }
+
+  levels
+}
+
+fn agrees_with_model(reports: [Report]) -> Bool {
+  var model = Model {}
+  for report in reports { model.read(report) }
+  found = decode(reports.map(report => report.text()).join(""))
+  refusals = found.doubts.filter(doubt => doubt.reason is not :garbled | :wrong_sum)
+  found.readings.map(reading => (reading.station, reading.value)) == model.values
+    and refusals.map(doubt => (doubt.station, doubt.reason)) == model.refusals
+}
+
+test "a full level is remembered even if its telegram is unchecked" {
+  first = Report { sender: :laos, day: 1, level: 1990, form: :full, damage: :garbled_sum }
+  second = Report { sender: :laos, day: 2, level: 2015, form: :short }
+  expect decode(first.text() + second.text()).readings.map(each => (each.value, each.is_checked))
+    == [(:observed(19_900), false), (:restored(20_150), true)]
+}
+
+test "whatever comes between a full level and a short one, the model agrees" {
+  sender = each(Sender.all)
+  first = Report { sender, day: 2, level: 1990, form: :full }
+  for form in Form.all {
+    for damage in Damage.all {
+      // These are near, too far, too long after, and before.
+      for (day, level) in [(3, 2010), (3, 2045), (31, 2010), (1, 1970)] {
+        between = Report { sender, day, level, form, damage }
+        for next in [1945, 1965, 2030] {
+          expect agrees_with_model([
+            first,
+            between,
+            Report { sender, day: 3, level: next, form: :short },
+          ])
+        }
+      }
+    }
+  }
+}
+
+test "any reports from any stations are read as the model reads them" (reports: List<Report>) {
+  firsts = Sender.all.map(sender => Report { sender, day: 1, level: 2000, form: :full })
+  expect agrees_with_model(reports)
+  expect agrees_with_model(firsts + reports)
+}
