@@ -1,4 +1,5 @@
-// Damages feeds whose true readings are known, and expects that nothing false is ever reported.
+// Damages feeds whose true readings are known, and expects that nothing false is ever reported,
+// and that no value is lost in silence.
 import ./dialects { Dialect, Kind }
 import ./findings { Reading }
 import ./samples { all_bodies, decode, gauges, telegram }
@@ -52,9 +53,13 @@ fn send(station: Int, body: [(Int, Kind)], day: Int) -> Sent {
 // One telegram that gives a station's level, the one to be damaged, and one from a neighbor.
 data Scene { first: Sent, middle: Sent, last: Sent }
 
-fn scenes(dialect: Dialect) -> List<Scene> {
-  station = gauges.keys().first_where(number => stations.dialect_of(number) == dialect)
+fn station_in(dialect: Dialect) -> Int {
+  gauges.keys().first_where(number => stations.dialect_of(number) == dialect)
     else panic("each dialect has a station")
+}
+
+fn scenes(dialect: Dialect) -> List<Scene> {
+  station = station_in(dialect)
   first = send(station, fullest_body(dialect), 1)
   last = send(51_202, fullest_body(:laos), 2)
   all_bodies(dialect).map(body => Scene { first, middle: send(station, body, 2), last })
@@ -68,6 +73,53 @@ fn fullest_body(dialect: Dialect) -> List<(Int, Kind)> {
 fn Scene.feed(self) -> Text { @first.text + @middle.text + @last.text }
 fn Scene.facts(self) -> List<Fact> { @first.facts + @middle.facts + @last.facts }
 
+// The signs that README.md gives for each call sign.
+fn signs_after(word: [u8]) -> Str? {
+  match word.utf8() else "" {
+    "MMR" => "66666"
+    "LAO" => "88888 99999 9////"
+    "THA" => "55555"
+    "KHM" => "66666 77777"
+    "VNM" => "77777 88888"
+    else => none
+  }
+}
+
+// Each word of any feed is listed once as doubtful, or has one reading, or holds no value: it's a
+// sign, or it's in the heading or the closing of a telegram that wasn't refused.
+fn accounts_for_each_word(feed: [u8]) -> Bool {
+  // With a line for each word, a doubt shows which one it's about.
+  spaced = feed.replace("=", " = ")
+  sent = spaced.split_in(ascii_set(" \t\r\n")).filter(word => not word.is_empty())
+  found = decode(sent.join("\n"))
+  var is_listed = List.filled(sent.size, false)
+  for doubt in found.doubts {
+    if doubt.reason == :dropped { continue }
+    at = doubt.word.line - 1
+    if is_listed[at] or doubt.word.bytes() != sent[at].first_items(16) { return false }
+    is_listed[at] = true
+  }
+
+  var is_lost = List.filled_by(sent.size, at => not is_listed[at] and sent[at] != "=".bytes)
+  var values = 0
+  for start, call_sign in sent {
+    signs = signs_after(call_sign) else continue
+    if is_listed[start] { continue }
+    var groups = List<Int>()
+    for at in start + 1..sent.size {
+      if sent[at] == "=".bytes or signs_after(sent[at]) is not none { break }
+      if 4 <= sent[at].size <= 6 { groups.push(at) }
+    }
+
+    if groups.size < 6 { return false }
+    body = groups[3..groups.size - 3]
+    values += body.count(at => not is_listed[at] and not signs.bytes.words().has(sent[at]))
+    for at in [start] + groups { is_lost[at] = false }
+  }
+
+  values == found.readings.size and not is_lost.has(true)
+}
+
 // Nothing is false. If anything's lost there's a doubt, unless a telegram has left no trace at all.
 fn Scene.survives(self, feed: [u8]) -> Bool {
   found = decode(feed)
@@ -75,6 +127,8 @@ fn Scene.survives(self, feed: [u8]) -> Bool {
   has_vanished = feed.words().list() == (@first.text + @last.text).bytes.words().list()
   found.readings.all(reading => truth.has(fact(reading)))
     and (found.readings.size == truth.size or not found.doubts.is_empty() or has_vanished)
+    and Set.of(found.readings.map(reading => fact(reading))).size == found.readings.size
+    and accounts_for_each_word(feed)
 }
 
 // The same, and the telegrams on each side are read in full.
@@ -137,8 +191,9 @@ test "however many words are dropped or unreadable, nothing false is reported" (
 
 test "after any noise, the next telegram is read" (noise: List<u8>) {
   sent = send(51_202, fullest_body(:laos), 2)
-  found = decode(concat([noise, "\n", sent.text]))
-  expect found.readings.map(reading => fact(reading)) == sent.facts
+  feed = concat([noise, "\n", sent.text])
+  expect decode(feed).readings.map(reading => fact(reading)) == sent.facts
+  expect accounts_for_each_word(feed)
 }
 
 test "wherever the line goes dead and comes back, nothing false is reported" {
@@ -154,6 +209,17 @@ test "wherever the line goes dead and comes back, nothing false is reported" {
         cut = feed[..from] + feed[to..]
         for reading in decode(cut).readings { expect truth.has(fact(reading)) }
       }
+    }
+  }
+}
+
+test "wherever the line goes dead within a full telegram, each word that's left is accounted for" {
+  set_time_limit(120s)
+  dialect = each(Dialect.all)
+  sent = send(station_in(dialect), fullest_body(dialect), 2).text
+  for from in 0..sent.size {
+    for to in from + 1..=sent.size {
+      expect accounts_for_each_word(sent[..from] + sent[to..] + sent)
     }
   }
 }

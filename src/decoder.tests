@@ -100,6 +100,14 @@ test "the halves of two groups aren't read as one" {
   expect doubts(feed) == "10120:next_to_gap :dropped"
 }
 
+test "a value late in a long body is listed too, if it may come before a gap" {
+  feed = telegram(51_201, "10845 33120 40254 99999 10125 20042").replace("20042 ", "")
+
+  // The group that's gone could also have been 88888, after the level.
+  expect values(feed) == [(:water_temperature, :observed(25_400))]
+  expect doubts(feed) == "10845:next_to_gap 33120:meaning_unsure 10125:next_to_gap :dropped"
+}
+
 test "a little noise between groups costs nothing" {
   feed = telegram(51_201, "10845 33120")
   expect decode_feed(feed.replace(" ", " ## ")).readings == decode_feed(feed).readings
