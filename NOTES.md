@@ -29,7 +29,8 @@ owner's to overrule.
 - When no level fits, the last level is forgotten until a full one arrives.
 - Only a level that the dialect could send in full, from 0000 to 9998, counts as one that fits.
 - A year is 2000 plus its three digits, less 543 in Thailand.
-- A telegram that has lost its end sign is read at the next call sign, or when the feed ends.
+- A telegram that has lost its end sign is read at the next call sign, or when the feed ends or
+  can't be read any further.
 - A telegram that's sent twice is written twice. One that leaves no trace isn't noticed.
 - Spaces, tabs and line breaks all separate words. Call signs are in capitals.
 - A garbled word of four to six characters stands for one group. Any other is listed at once and

@@ -91,9 +91,14 @@ fn run(options: Options) -> Bool {
   output.start()
 
   // Everything is written before each wait for more, since the feed may be quiet for hours.
-  var splitter = Splitter.new(), found = Findings {}
+  var splitter = Splitter.new(), found = Findings {}, read_error: Text? = none
   loop {
-    size = feed.fill(1) catch e { fail Failure.bad_input("{e}") }
+    // The telegram that's open has to be written even if the feed fails.
+    size = feed.fill(1) catch e {
+      read_error = "{e}"
+      break
+    }
+
     if size == 0 { break }
     splitter.split(feed.buffered(), word => feed_decoder.read(word, edit found))
     feed.skip(size)
@@ -103,6 +108,7 @@ fn run(options: Options) -> Bool {
   splitter.finish(word => feed_decoder.read(word, edit found))
   feed_decoder.finish(edit found)
   output.write(edit found)
+  if read_error is some(message) { fail Failure.bad_input(message) }
   output.has_doubts
 }
 

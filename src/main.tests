@@ -2,6 +2,7 @@
 import server/scenarios {
   CommandResult, becomes_true, read_file, run_command, start_command, write_file,
 }
+import system { FakeDisk, FakeEnv, FakeLog, FakeStdout, Stdin, Stdout }
 import ./samples { telegram }
 
 const good = "LAO 01027 51201 07072 10845 33120 51201 07072 61538="
@@ -129,4 +130,44 @@ test "README.md's example" with scenarios {
     expect run_command("--stations stations feed")
       == CommandResult { exit_code: 1, stdout: readings, stderr: doubts }
   })
+}
+
+// A line that delivers its text, and then hangs up.
+shared type DyingLine { text: List<u8> }
+
+DyingLine is Stdin {
+  fn read(edit self, max_bytes: Int) -> Stdin.read {
+    if @text.is_empty() { return :failed(:other) }
+    rest = @text.split_off(max_bytes.clamp(0, @text.size))
+    :ok(replace(edit @text, rest))
+  }
+
+  fn read_into(edit self, edit into: [u8]) -> Stdin.read_into {
+    :ok(bytes) = @read(into.size) else return :failed(:other)
+    into[..bytes.size].copy_from(bytes)
+    :ok(bytes.size)
+  }
+
+  fn open_file(self) -> Stdin.open_file { :stream }
+  fn stat_file(self) -> Stdin.stat_file { :stream }
+}
+
+fn disk_with_stations() -> FakeDisk {
+  var disk = FakeDisk.new()
+  disk.files["stations"] = samples.station_list.bytes
+  disk
+}
+
+test "what arrived before the feed failed is still written"
+    with Fs, Disk, FileInfo, FileControl = disk_with_stations(),
+      Env = FakeEnv { arguments: ["--stations", "stations", "--doubts", "doubts"] },
+      Stdin = DyingLine { text: "{good[..good.size - 1]} LAO 01027 51202 07071 108".bytes },
+      Stdout, Console = FakeStdout.new(),
+      Log = FakeLog {} {
+  expect main() == 2
+  expect Stdout.out == (report.readings_header + good_rows).bytes
+  expect io.read_text("doubts")
+    == report.doubts_header
+      + "1,108,,garbled\n"
+      + ["LAO", "01027", "51202", "07071"].map(word => "1,{word},,bad_closing\n").join("")
 }
