@@ -1,3 +1,4 @@
+import sim
 import ./samples { telegram }
 
 pub fn decode_feed(feed: [u8]) -> Findings {
@@ -147,4 +148,29 @@ test "a telegram that never ends isn't kept" {
   expect found.doubts.count(doubt => doubt.reason == :too_many_groups) == 17
   expect found.doubts.count(doubt => doubt.reason == :outside_telegram) == 84
   expect found.readings.size == 1
+}
+
+// No two rounds have the same words. Each has telegrams that are read, doubted and refused.
+fn varied_feed(round: Int) -> Text {
+  day = round % 28 + 1
+  hour = round / 28 % 24
+  full = telegram(51_201, "1{1000 + round} 33120 40254 99999 10125", day, hour)
+  short = telegram(51_201, "2{round.zero_pad(4)} 3////", day, hour)
+  unknown = telegram(52_000 + round, "10845", day, hour)
+  [full, short, full.replace("33120 ", ""), full.replace("33120", "33121"), unknown].join("")
+    + "LAO{" {10_000 + round}".repeat(20)} noise{round} {"#".repeat(round)} "
+}
+
+test "however much it reads, the decoder takes no more memory" {
+  var splitter = words.Splitter.new(), decoder = Decoder.new(samples.gauges), found = Findings {}
+  found.readings.reserve(100)
+  found.doubts.reserve(100)
+  for round in 0..500 {
+    feed = varied_feed(round)
+    expect sim.bytes_allocated(() => splitter.split(feed, word => decoder.read(word, edit found)))
+      == 0
+    expect found.readings.size == 7
+    found.readings.clear()
+    found.doubts.clear()
+  }
 }

@@ -3,6 +3,8 @@ import server/scenarios {
   CommandResult, becomes_true, read_file, run_command, start_command, write_file,
 }
 import system { FakeDisk, FakeEnv, FakeLog, FakeStdout, Stdin, Stdout }
+import tasks
+import unix { Stderr }
 import ./samples { telegram }
 
 const good = "LAO 01027 51201 07072 10845 33120 51201 07072 61538="
@@ -132,20 +134,22 @@ test "README.md's example" with scenarios {
   })
 }
 
-// A line that delivers its text, and then hangs up.
-shared type DyingLine { text: List<u8> }
+// A line that delivers its text so many times, and then closes or hangs up.
+shared type Line { text: List<u8>, repeats: Int = 1, hangs_up: Bool = false, at: Size = 0 }
 
-DyingLine is Stdin {
-  fn read(edit self, max_bytes: Int) -> Stdin.read {
-    if @text.is_empty() { return :failed(:other) }
-    rest = @text.split_off(max_bytes.clamp(0, @text.size))
-    :ok(replace(edit @text, rest))
-  }
+Line is Stdin {
+  fn read(self, _max_bytes: Int) -> Stdin.read { panic("a Reader only calls read_into") }
 
   fn read_into(edit self, edit into: [u8]) -> Stdin.read_into {
-    :ok(bytes) = @read(into.size) else return :failed(:other)
-    into[..bytes.size].copy_from(bytes)
-    :ok(bytes.size)
+    if @repeats == 0 {
+      return if @hangs_up { :failed(:other) } else { :closed }
+    }
+
+    size = min(into.size, @text.size - @at)
+    into[..size].copy_from(@text[@at..@at + size])
+    @at = (@at + size) % @text.size
+    if @at == 0 { @repeats -= 1 }
+    :ok(size)
   }
 
   fn open_file(self) -> Stdin.open_file { :stream }
@@ -161,7 +165,10 @@ fn disk_with_stations() -> FakeDisk {
 test "what arrived before the feed failed is still written"
     with Fs, Disk, FileInfo, FileControl = disk_with_stations(),
       Env = FakeEnv { arguments: ["--stations", "stations", "--doubts", "doubts"] },
-      Stdin = DyingLine { text: "{good[..good.size - 1]} LAO 01027 51202 07071 108".bytes },
+      Stdin = Line {
+        text: "{good[..good.size - 1]} LAO 01027 51202 07071 108".bytes,
+        hangs_up: true,
+      },
       Stdout, Console = FakeStdout.new(),
       Log = FakeLog {} {
   expect main() == 2
@@ -170,4 +177,41 @@ test "what arrived before the feed failed is still written"
     == report.doubts_header
       + "1,108,,garbled\n"
       + ["LAO", "01027", "51202", "07071"].map(word => "1,{word},,bad_closing\n").join("")
+}
+
+// These throw away what's written.
+shared type NoStdout {}
+shared type NoStderr {}
+
+NoStdout is Stdout {
+  fn write(self, _data: [u8]) {}
+  fn flush(self) -> Stdout.flush { :done }
+  fn write_unbuffered(self, _data: [u8], _more_ms: Int) -> Stdout.write_unbuffered { :done }
+}
+
+NoStderr is Stderr {
+  fn write(self, _bytes: [u8]) -> Stderr.write { :done }
+}
+
+// Runs main on some 10 MB of this text, with 1 MB of memory. Returns its exit code.
+fn run_in_little_memory(text: Str) -> u8 {
+  piece = text.repeat(2000 / text.size + 1)
+  with Fs, Disk, FileInfo, FileControl = disk_with_stations(),
+      Env = FakeEnv { arguments: ["--stations", "stations"], trusts_arguments: true },
+      Stdin = Line { text: piece.bytes, repeats: 5000 },
+      Stdout = NoStdout {},
+      Stderr = NoStderr {},
+      Log = FakeLog {} {
+    tasks.isolated(limits: tasks.Limits { memory: 1 << 20 }, () => main())
+  }
+}
+
+test "a long feed of telegrams takes little memory" {
+  set_time_limit(120s)
+  expect run_in_little_memory(good + "\n") == 0
+}
+
+test "a long feed of damage, of noise or of one endless word takes little memory" {
+  set_time_limit(120s)
+  expect run_in_little_memory(each(good.replace("33120 ", ""), "LAO 10845 ", "10845 ", "#")) == 1
 }
