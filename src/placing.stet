@@ -6,7 +6,7 @@
 import ./dialects { Dialect, Kind }
 import ./words { Digit }
 
-part proofs/placing
+part proofs/placing, proofs/possible
 
 pub const max_groups = 9  // The heading counts them in one digit.
 
@@ -69,6 +69,10 @@ fn before(kinds: Kinds, by: Moves) -> Kinds {
     if has(kinds, to) and has(by[Int(from)], to) { has(result, from) }
   }
 
+  claim every from: Kind {
+    if has(result, from) { kinds & by[Int(from)] != 0 }
+  }
+
   var found: Kinds = 0
   for kind in 0..kind_count {
     found |= if kinds & by[kind] != 0 { u16(1) << kind } else { 0 }
@@ -108,6 +112,12 @@ pub fn place(dialect: Dialect, clues: [Clue], dropped: Count) -> Placing? {
     }
   }
 
+  // Clues that no body could have left are refused, and a whole body has all of its groups placed.
+  claim if result is not none { is_possible(dialect, clues, dropped) }
+  claim if result is some(placing) and dropped == 0 and not clues.has(unreadable) {
+    is_certain(placing, clues.size)
+  }
+
   if dropped == 0 and not clues.has(unreadable) {
     place_whole(dialect, clues)
   } else {
@@ -118,12 +128,21 @@ pub fn place(dialect: Dialect, clues: [Clue], dropped: Count) -> Placing? {
 // Most bodies are whole, and then there's only one way through the table.
 fn place_whole(dialect: Dialect, clues: [Clue]) -> Placing? {
   require clues.size <= max_groups
+  proved require not clues.has(unreadable)
   claim every body: List<Sent> {
     if is_whole(body, dialect, clues) { result is some(placing) and is_right(placing, body) }
   }
 
+  claim if result is some(placing) {
+    is_possible(dialect, clues, 0) and is_certain(placing, clues.size)
+  }
+
   var placing = Placing {}, kinds = only(:heading)
+  spec var so_far: [Sent] = []
   for at, clue in clues {
+    invariant could_leave(so_far, dialect, clues[..at], 0)
+      and kinds == only(kind_before(so_far, at))
+    invariant every done in 0..at { placing.possible[done].count_ones() == 1 }
     invariant every body: List<Sent> {
       if is_whole(body, dialect, clues) {
         kinds == only(kind_before(body, at))
@@ -139,8 +158,10 @@ fn place_whole(dialect: Dialect, clues: [Clue]) -> Placing? {
       whole_move(body, dialect, clues, at)
     }
 
+    proof whole_step(so_far, dialect, clues, at)
     kinds = tables[Int(dialect)][clue][kinds.trailing_zeros()]
     if kinds == 0 { return none }
+    spec so_far = so_far + [whole_group(so_far, dialect, clue)]
     placing.possible[at] = kinds
   }
 
@@ -150,6 +171,7 @@ fn place_whole(dialect: Dialect, clues: [Clue]) -> Placing? {
     nothing_is_dropped(body)
   }
 
+  proof shows_possible(so_far, dialect, clues, 0)
   placing
 }
 
@@ -161,6 +183,8 @@ fn place_damaged(dialect: Dialect, clues: [Clue], dropped: Count) -> Placing? {
     }
   }
 
+  claim if result is not none { is_possible(dialect, clues, dropped) }
+
   table = tables[Int(dialect)]
   viable = viable_kinds(table, clues, dropped)
   prove every body: List<Sent> {
@@ -170,6 +194,7 @@ fn place_damaged(dialect: Dialect, clues: [Clue], dropped: Count) -> Placing? {
   }
 
   if not has(viable[0][0], :heading) { return none }
+  proof can_be_finished([], dialect, clues, dropped, viable, 0, 0)
   reached = reached_kinds(table, clues, dropped)
   placing = combine(reached, viable, table, clues, dropped)
   prove every body: List<Sent> {
@@ -293,6 +318,16 @@ pub spec fn could_leave(body: [Sent], dialect: Dialect, clues: [Clue], dropped: 
           or (clues.get(arrived(body, index)) is some(clue)
             and (clue == sent.digit or clue == unreadable)))
     }
+}
+
+pub spec fn is_possible(dialect: Dialect, clues: [Clue], dropped: Int) -> Bool {
+  any body: List<Sent> { could_leave(body, dialect, clues, dropped) }
+}
+
+pub spec fn is_certain(placing: Placing, size: Count) -> Bool {
+  every at in 0..size {
+    placing.kind(at) is not none and not placing.may_precede_gap[at]
+  }
 }
 
 pub spec fn is_right(placing: Placing, body: [Sent]) -> Bool {
