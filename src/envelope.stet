@@ -39,6 +39,12 @@ pub fn open(dialect: Dialect, groups: [Group?]) -> Envelope fails Fault {
     groups[2] is some(stamp) and groups.size - 6 + result.dropped == stamp % 10
   }
 
+  // Nothing else is refused, and the time is the heading's. It's marked as checked just when it's
+  // whole, and then its sum is right.
+  claim succeeds == is_sound(dialect, groups)
+  claim if succeeds { result.time == time_in(dialect, groups) }
+  claim if succeeds { result.is_checked == is_whole(groups) }
+
   [some(month), some(number), some(stamp), ..] = groups else fail :bad_heading
   station = Station.of(number) else fail :bad_heading
   if first_digit(station) != dialect.country { fail :bad_heading }
@@ -57,8 +63,15 @@ pub fn open(dialect: Dialect, groups: [Group?]) -> Envelope fails Fault {
 
 // Changing any one group changes this.
 fn check_sum(groups: [Group?]) -> Group? {
+  claim if every group in groups { group is not none } { result == total(groups) % 100_000 }
+
   var sum: Group = 0
-  for group in groups { sum = (sum + try group) % 100_000 }
+  for at, group in groups {
+    invariant sum == total(groups[..at]) % 100_000
+
+    sum = (sum + try group) % 100_000
+  }
+
   sum
 }
 
@@ -70,3 +83,29 @@ fn read_time(dialect: Dialect, month: Group, stamp: Group) -> Moment? {
   if hour > 23 { return none }
   date.start_of_day() + 1h * hour - 1m * dialect.utc_offset
 }
+
+// Whether the heading can be read, the closing repeats it, the body is no longer than it says, and
+// the sum is right if it can be checked.
+pub spec fn is_sound(dialect: Dialect, groups: [Group?]) -> Bool {
+  [_, some(station), some(stamp), _, _, _, ..] = groups else return false
+  last = groups.size - 1
+  station / 10_000 == dialect.country
+    and time_in(dialect, groups) is not none
+    and groups[last - 2] == station
+    and groups[last - 1] == stamp
+    and groups.size - 6 <= stamp % 10
+    and (not is_whole(groups) or groups[last] == total(groups[..last]) % 100_000)
+}
+
+// Whether every group that the heading counts has arrived, and every group can be read.
+pub spec fn is_whole(groups: [Group?]) -> Bool {
+  [_, _, some(stamp), ..] = groups else return false
+  groups.size - 6 == stamp % 10 and every group in groups { group is not none }
+}
+
+pub spec fn time_in(dialect: Dialect, groups: [Group?]) -> Moment? {
+  [some(month), _, some(stamp), ..] = groups else return none
+  read_time(dialect, month, stamp)
+}
+
+spec fn total(groups: [Group?]) -> Int { groups.sum(group => group else 0) }
