@@ -5,11 +5,13 @@
 import ./dialects { Dialect, Kind }
 import ./envelope { Envelope, closing_size, heading_size }
 import ./findings { Findings, Reading, Reason, Value }
-import ./gauge { Gauge }
-import ./placing { Clue, Index, Placing }
+import ./gauge { Gauge, Level, Sighting }
+import ./placing { Clue, Index, Placing, Sent }
 import ./stations { Gauges, Station }
 import ./units { Unit }
 import ./words { Field, Group, Word, field, first_digit, missing_field }
+
+part rules/decoder, proofs/decoder
 
 const max_words = heading_size + placing.max_groups + closing_size
 
@@ -87,8 +89,11 @@ fn Telegram.decode(self, edit gauges: Gauges, edit found: Findings) {
   places = placing.place(@dialect, clues[..body.size], opened.dropped)
     else return @refuse(:not_in_table, station, edit found)
 
+  prove groups[..@size] == @groups()
+  prove clues[..body.size] == @clues()
+  prove @is_opened_as(opened) and @is_placed_as(places)
   for at, word in body {
-    reading = read_word(@dialect, word, places, at, opened, edit station_gauge) catch reason {
+    reading = @read_word(at, opened, places, edit station_gauge) catch reason {
       found.doubt(word, reason, station)
       continue
     }
@@ -115,17 +120,23 @@ fn clue(dialect: Dialect, word: Word) -> Clue {
 }
 
 // Returns none for a sign.
-fn read_word(
-  dialect: Dialect,
-  word: Word,
-  places: Placing,
+fn Telegram.read_word(
+  self,
   at: Index,
   opened: Envelope,
+  places: Placing,
   edit station_gauge: Gauge,
 ) -> Reading? fails Reason {
-  group = readable_group(dialect, word) else fail :garbled
+  proved require at < @body().size and @is_opened_as(opened) and @is_placed_as(places)
+
+  claim if succeeds and result is some(reading) { @gives(at, reading, old station_gauge) }
+  claim if succeeds and result is none { @is_sign(at) }
+  claim if fails reason { @may_doubt(at, reason, old station_gauge) }
+
+  group = readable_group(@dialect, @words[heading_size + at]) else fail :garbled
   kind = places.kind(at) else fail :meaning_unsure
-  (measurement, unit) = try units.meaning(dialect, kind)
+  proof kind_is_true(self, places, at, kind)
+  (measurement, unit) = try units.meaning(@dialect, kind)
 
   // If the line went dead in this group and came back in a later one, it has that one's last
   // digits.

@@ -4,6 +4,8 @@
 // what kind of group this is, which is then the next state.
 import ./words { Digit }
 
+part proofs/dialects
+
 // `country` is the first digit of its stations' numbers. Its clocks are `utc_offset` minutes ahead
 // of UTC, and its years `era_offset` ahead of the common era.
 pub table Dialect | call_sign: Str | country: Digit | utc_offset: Int | era_offset: Int {

@@ -15,9 +15,9 @@ type Days = Int where 1 <= it <= 14_000_000
 
 pub type Refusal = too_many_digits | no_last_level | no_level_fits | several_levels_fit
 
-data Sighting { level: Level, time: Moment }
+pub data Sighting { level: Level, time: Moment }
 
-pub type Gauge { dialect: Dialect, daily_change: DailyChange, last: Sighting? = none }
+pub type Gauge { dialect: Dialect, daily_change: DailyChange, pub readonly last: Sighting? = none }
 
 pub fn Gauge.new(dialect: Dialect, daily_change: DailyChange) -> Gauge {
   Gauge { dialect, daily_change }
@@ -32,7 +32,7 @@ table short_level_modulus(dialect: Dialect) -> Int {
 // The level that arrived last counts, whatever its time. If the latest time counted, one telegram
 // with a wrong year would hold a station's record for good.
 pub fn Gauge.remember(edit self, level: Level, time: Moment) {
-  claim self == Gauge { ..old self, last: Sighting { level, time } }
+  claim self == (old self).with_last(Sighting { level, time })
 
   @last = Sighting { level, time }
 }
@@ -40,8 +40,9 @@ pub fn Gauge.remember(edit self, level: Level, time: Moment) {
 // Returns the level that ends in these digits, which then becomes the last level.
 pub fn Gauge.restore(edit self, digits: Field, time: Moment) -> Level fails Refusal {
   // It succeeds just when exactly one level fits, and returns that one.
-  claim if succeeds {
-    every level: Level { (old self).fits(level, digits, time) == (level == result) }
+  claim if succeeds { (old self).is_only_fit(result, digits, time) }
+  claim if fails {
+    every level: Level { not (old self).is_only_fit(level, digits, time) }
   }
 
   claim if fails :no_level_fits | :no_last_level | :too_many_digits {
@@ -60,9 +61,9 @@ pub fn Gauge.restore(edit self, digits: Field, time: Moment) -> Level fails Refu
   claim (fails :too_many_digits) == (digits >= short_level_modulus(@dialect))
   claim (fails :no_last_level) == (old @last is none and not fails :too_many_digits)
   claim if succeeds {
-    self == Gauge { ..old self, last: Sighting { level: result, time } }
+    self == (old self).with_last(Sighting { level: result, time })
   } else if fails :no_level_fits {
-    self == Gauge { ..old self, last: none }
+    self == (old self).with_last(none)
   } else {
     self == old self
   }
@@ -103,6 +104,13 @@ fn days_apart(a: Moment, b: Moment) -> Days {
   claim result == 1 or (a - b).ms().abs() > (result - 1) * 86_400_000
 
   max((a - b).ms().abs().ceil_div(24h.ms()), 1)
+}
+
+pub spec fn Gauge.with_last(self, last: Sighting?) -> Gauge { Gauge { ..self, last } }
+
+pub spec fn Gauge.is_only_fit(self, level: Level, digits: Int, time: Moment) -> Bool {
+  @fits(level, digits, time)
+    and every other: Level { other == level or not @fits(other, digits, time) }
 }
 
 // Whether this is a level that ends in these digits, and lies within the allowed change of the

@@ -1,0 +1,25 @@
+// What the decoder's proofs need to know of the state tables. The build tries every case.
+part of dialects
+
+const digits: List<Digit> = [0, 1, 2, 3, 4, 5, 6, 7, 8, 9]
+
+fn is_sign_or_value(dialect: Dialect, previous: Kind, digit: Digit) -> Bool {
+  kind = dialect.next(previous, digit) else return true
+  dialect.is_sign_digit(digit) or kind is not :heading | :section_sign | :flow_sign
+}
+
+const has_only_signs_and_values: Bool = Dialect.all.all(
+  dialect => Kind.all.all(
+    previous => digits.all(digit => is_sign_or_value(dialect, previous, digit))
+  )
+)
+
+pub proof fn only_signs_hold_nothing(dialect: Dialect, previous: Kind, digit: Digit) {
+  claim if dialect.next(previous, digit) is some(:heading | :section_sign | :flow_sign) {
+    dialect.is_sign_digit(digit)
+  }
+
+  prove has_only_signs_and_values
+  prove digits[digit] == digit
+  prove is_sign_or_value(dialect, previous, digit)
+}

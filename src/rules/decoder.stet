@@ -1,0 +1,105 @@
+// The words that the decoder's claims use. They say what a telegram has to give, and not how.
+part of decoder
+
+// What arrived
+
+spec fn Telegram.groups(self) -> [Group?] { @words[..@size].map(word => word.group) }
+
+spec fn Telegram.body(self) -> [Word] {
+  if @size < 6 { [] } else { @words[3..@size - 3] }
+}
+
+spec fn Telegram.dropped(self) -> Int { (@words[2].group else 0) % 10 - @body().size }
+spec fn Telegram.clues(self) -> [Clue] { @body().map(word => clue_in(@dialect, word)) }
+spec fn Telegram.is_damaged(self) -> Bool { @dropped() != 0 or @clues().has(placing.unreadable) }
+
+// The station that both ends name.
+spec fn Telegram.station(self) -> Station? {
+  if @size < 6 or @words[1].group != @words[@size - 3].group { return none }
+  Station.of(try @words[1].group)
+}
+
+spec fn clue_in(dialect: Dialect, word: Word) -> Clue {
+  group = word.group else return placing.unreadable
+  is_false_sign = dialect.is_sign_digit(group / 10_000) and group % 11_111 != 0
+  if is_false_sign { placing.unreadable } else { group / 10_000 }
+}
+
+// What was sent
+
+// Whether this body could have been sent, and have lost groups or had them garbled on the way.
+spec fn Telegram.could_be(self, body: [Sent]) -> Bool {
+  placing.could_leave(body, @dialect, @clues(), @dropped())
+}
+
+spec fn Telegram.is_possible(self) -> Bool { placing.is_possible(@dialect, @clues(), @dropped()) }
+
+// Whichever body was sent, the word that arrived at this place was sent as this kind, and the group
+// that was sent after it wasn't dropped.
+spec fn Telegram.must_be(self, at: Int, kind: Kind) -> Bool {
+  opaque
+
+  every body: List<Sent> {
+    if @could_be(body) {
+      every index, sent in body {
+        if not sent.is_dropped and placing.arrived(body, index) == at {
+          sent.kind == kind and (index + 1 == body.size or not body[index + 1].is_dropped)
+        }
+      }
+    }
+  }
+}
+
+// What may become of the body's word at one place, given the station's record
+
+spec fn Telegram.is_sign(self, at: Int) -> Bool {
+  group = @body().get(at)?.group else return false
+  group % 11_111 == 0 and @dialect.is_sign_digit(group / 10_000)
+}
+
+// A reading has its own telegram's station and time, and its own group's measurement and value.
+spec fn Telegram.gives(self, at: Int, reading: Reading, record: Gauge) -> Bool {
+  group = @body().get(at)?.group else return false
+  @station() == reading.station
+    and envelope.time_in(@dialect, @groups()) == reading.time
+    and envelope.is_whole(@groups()) == reading.is_checked
+    and any kind: Kind {
+      @must_be(at, kind)
+        and units.meaning(@dialect, kind) is some((measurement, unit))
+        and reading.measurement == measurement
+        and is_value_of(reading.value, kind, unit, group % 10_000, reading.time, record)
+    }
+}
+
+spec fn is_value_of(
+  value: Value,
+  kind: Kind,
+  unit: Unit,
+  digits: Field,
+  time: Moment,
+  record: Gauge,
+) -> Bool {
+  match value {
+    :missing => digits == 9999
+    :observed(number) => digits != 9999 and kind != :short_level and number == unit.convert(digits)
+    :restored(number) => digits != 9999 and kind == :short_level and any level: Level {
+      record.is_only_fit(level, digits, time) and number == unit.convert(level)
+    }
+  }
+}
+
+// A word of an undamaged body is doubted only if it's a short level that can't be restored.
+spec fn Telegram.may_doubt(self, at: Int, reason: Reason, record: Gauge) -> Bool {
+  match reason {
+    :garbled => @clues().get(at) == placing.unreadable
+    :meaning_unsure | :next_to_gap => @is_damaged()
+    :too_many_digits | :no_last_level | :no_level_fits | :several_levels_fit => {
+      group = @body().get(at)?.group else return false
+      time = envelope.time_in(@dialect, @groups()) else return false
+      @must_be(at, :short_level)
+        and group % 10_000 != 9999
+        and every level: Level { not record.is_only_fit(level, group % 10_000, time) }
+    }
+    else => false
+  }
+}
