@@ -4,7 +4,7 @@
 // sign. Nothing in it is believed until then, since its closing has to agree with its heading.
 import ./dialects { Dialect, Kind }
 import ./envelope { Envelope, closing_size, heading_size }
-import ./findings { Findings, Reading, Reason, Value }
+import ./findings { Doubt, Findings, Reading, Reason, Value }
 import ./gauge { Gauge, Level, Sighting }
 import ./placing { Clue, Index, Placing, Sent }
 import ./stations { Gauges, Station }
@@ -91,20 +91,43 @@ fn Telegram.decode(self, edit gauges: Gauges, edit found: Findings) {
 
   prove groups[..@size] == @groups()
   prove clues[..body.size] == @clues()
-  prove @is_opened_as(opened) and @is_placed_as(places)
-  for at, word in body {
-    reading = @read_word(at, opened, places, edit station_gauge) catch reason {
-      found.doubt(word, reason, station)
-      continue
-    }
-
-    if reading is some(each) { found.readings.push(each) }
-  }
+  @read_body(opened, places, edit station_gauge, edit found)
 
   sum = @words[@size - 1]
   if sum.group is none { found.doubt(sum, :garbled, station) }
   for _ in 0..opened.dropped {
     found.doubt(Word { line: @call_sign.line }, :dropped, station)
+  }
+}
+
+fn Telegram.read_body(
+  self,
+  opened: Envelope,
+  places: Placing,
+  edit station_gauge: Gauge,
+  edit found: Findings,
+) {
+  require @size >= heading_size + closing_size
+  proved require @is_opened_as(opened) and @is_placed_as(places)
+
+  spec record = old station_gauge
+  claim adds_to(found, old found)
+  claim @accounts_for(@body().size, record, added(found, old found))
+  claim is_updated(station_gauge, record, added(found, old found))
+
+  for at, word in @words[heading_size..@size - closing_size] {
+    invariant adds_to(found, old found)
+    invariant @is_read_up_to(at, record, station_gauge, added(found, old found))
+
+    spec step = Step { at, record, before: station_gauge, found: added(found, old found) }
+    reading = @read_word(at, opened, places, edit station_gauge) catch reason {
+      found.doubt(word, reason, opened.station)
+      proof after_doubt(self, step, station_gauge, reason, added(found, old found))
+      continue
+    }
+
+    if reading is some(each) { found.readings.push(each) }
+    proof after_reading(self, step, station_gauge, reading, added(found, old found))
   }
 }
 
@@ -129,9 +152,8 @@ fn Telegram.read_word(
 ) -> Reading? fails Reason {
   proved require at < @body().size and @is_opened_as(opened) and @is_placed_as(places)
 
-  claim if succeeds and result is some(reading) { @gives(at, reading, old station_gauge) }
-  claim if succeeds and result is none { @is_sign(at) }
-  claim if fails reason { @may_doubt(at, reason, old station_gauge) }
+  claim if succeeds { @may_give(at, result, old station_gauge, station_gauge) }
+  claim if fails reason { @may_refuse(at, reason, old station_gauge, station_gauge) }
 
   group = readable_group(@dialect, @words[heading_size + at]) else fail :garbled
   kind = places.kind(at) else fail :meaning_unsure

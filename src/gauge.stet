@@ -115,7 +115,7 @@ pub spec fn Gauge.is_only_fit(self, level: Level, digits: Int, time: Moment) -> 
 
 // Whether this is a level that ends in these digits, and lies within the allowed change of the
 // last.
-spec fn Gauge.fits(self, level: Int, digits: Int, time: Moment) -> Bool {
+pub spec fn Gauge.fits(self, level: Int, digits: Int, time: Moment) -> Bool {
   last = @last else return false
   micrometers = (level - last.level).abs() * if @dialect == :myanmar { 3048 } else { 10_000 }
   modulus = if @dialect is :thailand | :vietnam { 100 } else { 1000 }

@@ -3,6 +3,7 @@ part of decoder
 
 spec fn Telegram.is_opened_as(self, opened: Envelope) -> Bool {
   @station() == opened.station
+    and stations.dialect_of(opened.station) == @dialect
     and envelope.time_in(@dialect, @groups()) == opened.time
     and envelope.is_whole(@groups()) == opened.is_checked
     and @dropped() == opened.dropped
@@ -51,4 +52,123 @@ proof fn kind_is_true(telegram: Telegram, places: Placing, at: Index, kind: Kind
       body[index].digit,
     )
   }
+}
+
+// A body has at most one level, so a short one meets the record as it was before the telegram.
+
+spec fn Telegram.is_level(self, at: Int) -> Bool {
+  @must_be(at, :level) or @must_be(at, :short_level)
+}
+
+spec fn changes_record(found: Added) -> Bool {
+  found.readings.any(reading => has_level(reading))
+    or found.doubts.any(doubt => doubt.reason == :no_level_fits)
+}
+
+proof fn level_is_past(telegram: Telegram, body: [Sent], first: Int, index: Int) {
+  require telegram.could_be(body), 0 <= first < index < body.size
+  require body[first].kind is :level | :short_level
+  claim not telegram.dialect.may_come_before_level(body[index].kind)
+  claim body[index].kind is not :level | :short_level
+
+  if index > first + 1 { level_is_past(telegram, body, first, index - 1) }
+  dialects.level_comes_once(telegram.dialect, body[index - 1].kind, body[index].digit)
+}
+
+proof fn has_one_level(telegram: Telegram, first: Int, second: Int) {
+  require telegram.is_possible(), 0 <= first < second < telegram.body().size
+  claim not (telegram.is_level(first) and telegram.is_level(second))
+
+  prove every body: List<Sent> {
+    if telegram.could_be(body) { not (telegram.is_level(first) and telegram.is_level(second)) }
+  } by {
+    unfold telegram.must_be(first, :level)
+    unfold telegram.must_be(first, :short_level)
+    unfold telegram.must_be(second, :level)
+    unfold telegram.must_be(second, :short_level)
+    a = index_sent(body, first, body.size)
+    b = index_sent(body, second, body.size)
+    if body[a].kind is :level | :short_level and body[b].kind is :level | :short_level {
+      level_is_past(telegram, body, min(a, b), max(a, b))
+    }
+  }
+}
+
+// One word of a body
+
+spec fn Telegram.may_give(self, at: Int, given: Reading?, before: Gauge, now: Gauge) -> Bool {
+  reading = given else return @is_sign(at) and now == before
+  @gives(at, reading, before)
+    and if has_level(reading) {
+      @is_level(at) and remembers(now, before, reading)
+    } else {
+      now == before
+    }
+}
+
+spec fn Telegram.may_refuse(self, at: Int, reason: Reason, before: Gauge, now: Gauge) -> Bool {
+  @may_doubt(at, reason, before)
+    and now == if reason == :no_level_fits { before.with_last(none) } else { before }
+}
+
+spec fn Telegram.is_read_up_to(self, at: Int, record: Gauge, now: Gauge, found: Added) -> Bool {
+  @accounts_for(at, record, found)
+    and is_updated(now, record, found)
+    and (not changes_record(found) or any earlier in 0..at { @is_level(earlier) })
+}
+
+// The record when the body began, and the record and the findings before the word at `at`.
+spec data Step { at: Index, record: Gauge, before: Gauge, found: Added }
+
+proof fn level_is_first(telegram: Telegram, step: Step) {
+  require telegram.is_possible(), step.at < telegram.body().size
+  require telegram.is_read_up_to(step.at, step.record, step.before, step.found)
+  claim if telegram.is_level(step.at) {
+    not changes_record(step.found) and step.before == step.record
+  }
+
+  prove every earlier in 0..step.at {
+    not (telegram.is_level(earlier) and telegram.is_level(step.at))
+  } by {
+    has_one_level(telegram, earlier, step.at)
+  }
+}
+
+proof fn after_reading(telegram: Telegram, step: Step, now: Gauge, given: Reading?, found: Added) {
+  require telegram.is_possible(), step.at < telegram.body().size
+  require telegram.is_read_up_to(step.at, step.record, step.before, step.found)
+  require telegram.may_give(step.at, given, step.before, now), found.doubts == step.found.doubts
+  require found.readings
+    == step.found.readings + if given is some(reading) { [reading] } else { [] }
+  claim telegram.is_read_up_to(step.at + 1, step.record, now, found)
+
+  level_is_first(telegram, step)
+  if given is some(reading) {
+    prove telegram.gives(step.at, reading, step.record)
+    prove Added { readings: found.readings[..found.readings.size - 1], doubts: found.doubts }
+      == step.found
+  } else {
+    prove found == step.found
+  }
+
+  prove telegram.accounts_for(step.at + 1, step.record, found)
+  prove is_updated(now, step.record, found)
+}
+
+proof fn after_doubt(telegram: Telegram, step: Step, now: Gauge, reason: Reason, found: Added) {
+  require telegram.is_possible(), step.at < telegram.body().size
+  require telegram.is_read_up_to(step.at, step.record, step.before, step.found)
+  require telegram.may_refuse(step.at, reason, step.before, now),
+    found.readings == step.found.readings
+  require found.doubts
+    == step.found.doubts
+      + [Doubt { word: telegram.body()[step.at], reason, station: telegram.station() }]
+  claim telegram.is_read_up_to(step.at + 1, step.record, now, found)
+
+  level_is_first(telegram, step)
+  prove telegram.may_doubt(step.at, reason, step.record)
+  prove Added { readings: found.readings, doubts: found.doubts[..found.doubts.size - 1] }
+    == step.found
+  prove telegram.accounts_for(step.at + 1, step.record, found)
+  prove is_updated(now, step.record, found)
 }

@@ -23,3 +23,28 @@ pub proof fn only_signs_hold_nothing(dialect: Dialect, previous: Kind, digit: Di
   prove digits[digit] == digit
   prove is_sign_or_value(dialect, previous, digit)
 }
+
+// Only Thailand sends anything before its level.
+pub fn Dialect.may_come_before_level(self, kind: Kind) -> Bool {
+  kind == :heading
+    or (self == :thailand and kind is :rain | :evaporation | :air_temperature | :section_sign)
+}
+
+fn keeps_level_in_order(dialect: Dialect, previous: Kind, digit: Digit) -> Bool {
+  kind = dialect.next(previous, digit) else return true
+  dialect.may_come_before_level(previous)
+    or not (kind is :level | :short_level or dialect.may_come_before_level(kind))
+}
+
+const has_levels_in_order: Bool = Dialect.all.all(
+  dialect => Kind.all.all(
+    previous => digits.all(digit => keeps_level_in_order(dialect, previous, digit))
+  )
+)
+
+pub proof fn level_comes_once(dialect: Dialect, previous: Kind, digit: Digit) {
+  claim keeps_level_in_order(dialect, previous, digit)
+
+  prove has_levels_in_order
+  prove digits[digit] == digit
+}

@@ -99,7 +99,69 @@ spec fn Telegram.may_doubt(self, at: Int, reason: Reason, record: Gauge) -> Bool
       @must_be(at, :short_level)
         and group % 10_000 != 9999
         and every level: Level { not record.is_only_fit(level, group % 10_000, time) }
+        and (reason != :no_level_fits
+          or every level: Level { not record.fits(level, group % 10_000, time) })
     }
     else => false
   }
+}
+
+// What a body has to give
+
+// What a call has added to the findings.
+spec data Added { readings: [Reading], doubts: [Doubt] }
+
+spec fn adds_to(now: Findings, before: Findings) -> Bool {
+  before.readings.is_prefix_of(now.readings) and before.doubts.is_prefix_of(now.doubts)
+}
+
+spec fn added(now: Findings, before: Findings) -> Added {
+  Added {
+    readings: now.readings[min(before.readings.size, now.readings.size)..],
+    doubts: now.doubts[min(before.doubts.size, now.doubts.size)..],
+  }
+}
+
+// Each of the body's first words is a sign, or has one reading or one doubt. They're in order, and
+// there are no others.
+spec fn Telegram.accounts_for(self, count: Int, record: Gauge, found: Added) -> Bool {
+  decreases count
+
+  Added { readings, doubts } = found
+  if count <= 0 { return readings.is_empty() and doubts.is_empty() }
+  at = count - 1
+  (@is_sign(at) and @accounts_for(at, record, found))
+    or (readings.last() is some(reading)
+      and @gives(at, reading, record)
+      and @accounts_for(at, record, Added { readings: readings[..readings.size - 1], doubts }))
+    or (doubts.last() is some(doubt)
+      and @body().get(at) == doubt.word
+      and doubt.station == @station()
+      and @may_doubt(at, doubt.reason, record)
+      and @accounts_for(at, record, Added { readings, doubts: doubts[..doubts.size - 1] }))
+}
+
+// The station's last level becomes the level that was written, checked or not. It's forgotten if no
+// level fitted, and nothing else changes the record.
+spec fn is_updated(now: Gauge, before: Gauge, found: Added) -> Bool {
+  if found.readings.any(reading => has_level(reading)) {
+    every reading in found.readings { not has_level(reading) or remembers(now, before, reading) }
+  } else if found.doubts.any(doubt => doubt.reason == :no_level_fits) {
+    now == before.with_last(none)
+  } else {
+    now == before
+  }
+}
+
+spec fn has_level(reading: Reading) -> Bool {
+  reading.measurement == :level and reading.value != :missing
+}
+
+spec fn remembers(now: Gauge, before: Gauge, reading: Reading) -> Bool {
+  last = now.last else return false
+  number = units.usual_unit(stations.dialect_of(reading.station), :level).convert(last.level)
+  now == before.with_last(last)
+    and last.time == reading.time
+    and reading.value is :observed(written) | :restored(written)
+    and written == number
 }
