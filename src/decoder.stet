@@ -68,13 +68,20 @@ inline fn Decoder.hold(edit self, word: Word, edit found: Findings) {
 }
 
 fn Telegram.refuse(self, reason: Reason, station: Station?, edit found: Findings) {
+  claim found.readings == (old found).readings
+  claim found.doubts
+    == (old found).doubts + @all_words().map(word => Doubt { word, reason, station })
+
   found.doubt(@call_sign, reason, station)
   for word in @words[..@size] { found.doubt(word, reason, station) }
 }
 
 fn Telegram.decode(self, edit gauges: Gauges, edit found: Findings) {
+  claim adds_to(found, old found) and @is_settled(old gauges, gauges, added(found, old found))
+
   var groups: [Group?; max_words] = [none; max_words]
   for at in 0..@size { groups[at] = @words[at].group }
+  prove groups[..@size] == @groups()
   opened = envelope.open(@dialect, groups[..@size]) catch fault {
     return @refuse(Reason.of_fault(fault), none, edit found)
   }
@@ -86,17 +93,27 @@ fn Telegram.decode(self, edit gauges: Gauges, edit found: Findings) {
   body = @words[heading_size..@size - closing_size]
   var clues: [Clue; placing.max_groups] = [0; placing.max_groups]
   for at, word in body { clues[at] = clue(@dialect, word) }
+  prove clues[..body.size] == @clues()
   places = placing.place(@dialect, clues[..body.size], opened.dropped)
     else return @refuse(:not_in_table, station, edit found)
 
-  prove groups[..@size] == @groups()
-  prove clues[..body.size] == @clues()
   @read_body(opened, places, edit station_gauge, edit found)
+  spec of_body = added(found, old found)
+  @list_other_damage(opened, edit found)
+  prove added(found, old found) == Added { ..of_body, doubts: of_body.doubts + @other_doubts() }
+  proof is_read(self, old gauges, gauges, of_body)
+}
+
+fn Telegram.list_other_damage(self, opened: Envelope, edit found: Findings) {
+  require @size > 0
+  proved require @is_opened_as(opened)
+  claim found.readings == (old found).readings
+  claim found.doubts == (old found).doubts + @other_doubts()
 
   sum = @words[@size - 1]
-  if sum.group is none { found.doubt(sum, :garbled, station) }
+  if sum.group is none { found.doubt(sum, :garbled, opened.station) }
   for _ in 0..opened.dropped {
-    found.doubt(Word { line: @call_sign.line }, :dropped, station)
+    found.doubt(Word { line: @call_sign.line }, :dropped, opened.station)
   }
 }
 

@@ -172,3 +172,21 @@ proof fn after_doubt(telegram: Telegram, step: Step, now: Gauge, reason: Reason,
   prove telegram.accounts_for(step.at + 1, step.record, found)
   prove is_updated(now, step.record, found)
 }
+
+// A whole telegram
+
+proof fn is_read(telegram: Telegram, before: Gauges, now: Gauges, of_body: Added) {
+  require telegram.can_be_read(before)
+  require telegram.station() is some(station)
+    and before.get(station) is some(record)
+    and now.get(station) is some(updated)
+    and telegram.accounts_for(telegram.body().size, record, of_body)
+    and is_updated(updated, record, of_body)
+    and every other: Station { other == station or now.get(other) == before.get(other) }
+
+  spec doubts = of_body.doubts + telegram.other_doubts()
+  claim telegram.is_settled(before, now, Added { ..of_body, doubts })
+
+  prove doubts[..of_body.doubts.size] == of_body.doubts
+  prove doubts[of_body.doubts.size..] == telegram.other_doubts()
+}

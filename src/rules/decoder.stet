@@ -3,6 +3,7 @@ part of decoder
 
 // What arrived
 
+spec fn Telegram.all_words(self) -> [Word] { [@call_sign] + @words[..@size] }
 spec fn Telegram.groups(self) -> [Group?] { @words[..@size].map(word => word.group) }
 
 spec fn Telegram.body(self) -> [Word] {
@@ -164,4 +165,47 @@ spec fn remembers(now: Gauge, before: Gauge, reading: Reading) -> Bool {
     and last.time == reading.time
     and reading.value is :observed(written) | :restored(written)
     and written == number
+}
+
+// What a telegram has to give
+
+// A telegram is read if its envelope is sound, its station is listed and its dialect allows its
+// body. Then only its own station's record may change. Otherwise all of its words are listed.
+spec fn Telegram.is_settled(self, before: Gauges, now: Gauges, found: Added) -> Bool {
+  if not @can_be_read(before) {
+    return identical(now, before) and found.readings.is_empty() and @is_listed_in(found.doubts)
+  }
+
+  station = @station() else return false
+  record = before.get(station) else return false
+  updated = now.get(station) else return false
+  split = found.doubts.size - @other_doubts().size
+  if split < 0 or found.doubts[split..] != @other_doubts() { return false }
+  of_body = Added { ..found, doubts: found.doubts[..split] }
+  @accounts_for(@body().size, record, of_body)
+    and is_updated(updated, record, of_body)
+    and every other: Station { other == station or now.get(other) == before.get(other) }
+}
+
+spec fn Telegram.can_be_read(self, gauges: Gauges) -> Bool {
+  envelope.is_sound(@dialect, @groups())
+    and @station() is some(station)
+    and gauges.has(station)
+    and @is_possible()
+}
+
+// There's a doubt for each word, and it names no station but the telegram's.
+spec fn Telegram.is_listed_in(self, doubts: [Doubt]) -> Bool {
+  doubts.size == @all_words().size and every at, doubt in doubts {
+    doubt.word == @all_words()[at] and (doubt.station is none or doubt.station == @station())
+  }
+}
+
+// These follow the body's: one for a garbled sum, and one for each group that was dropped.
+spec fn Telegram.other_doubts(self) -> [Doubt] {
+  station = @station()
+  sum = @words[max(@size - 1, 0)]
+  gap = Doubt { word: Word { line: @call_sign.line }, reason: :dropped, station }
+  (if sum.group is none { [Doubt { word: sum, reason: :garbled, station }] } else { [] })
+    + range_list(0, @dropped()).map(_ => gap)
 }
