@@ -25,9 +25,15 @@ type Telegram {
 
 pub type Decoder { gauges: Gauges, telegram: Telegram? = none }
 
-pub fn Decoder.new(take gauges: Gauges) -> Decoder { Decoder { gauges } }
+pub fn Decoder.new(take gauges: Gauges) -> Decoder {
+  claim identical(result.gauges, old gauges) and result.telegram is none
+
+  Decoder { gauges }
+}
 
 pub inline fn Decoder.read(edit self, word: Word, edit found: Findings) {
+  claim adds_to(found, old found) and has_taken(self, old self, word, added(found, old found))
+
   if stands_for_group(word) {
     @hold(word, edit found)
   } else if Dialect.with_call_sign(word.bytes()) is some(dialect) {
@@ -50,6 +56,9 @@ fn stands_for_group(word: Word) -> Bool { (word.size - words.group_size).abs() <
 
 // Ends the telegram that's open, if there is one. Call it when the feed ends.
 pub fn Decoder.finish(edit self, edit found: Findings) {
+  claim adds_to(found, old found) and has_closed(@gauges, old self, added(found, old found))
+  claim @telegram is none
+
   if @telegram is some(telegram) { telegram.decode(edit @gauges, edit found) }
   @telegram = none
 }

@@ -17,7 +17,11 @@ pub type Refusal = too_many_digits | no_last_level | no_level_fits | several_lev
 
 pub data Sighting { level: Level, time: Moment }
 
-pub type Gauge { dialect: Dialect, daily_change: DailyChange, pub readonly last: Sighting? = none }
+pub type Gauge {
+  pub readonly dialect: Dialect,
+  daily_change: DailyChange,
+  pub readonly last: Sighting? = none,
+}
 
 pub fn Gauge.new(dialect: Dialect, daily_change: DailyChange) -> Gauge {
   Gauge { dialect, daily_change }

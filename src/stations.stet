@@ -27,6 +27,13 @@ ListedTwice is Shown {
 pub type Gauges = Map<Station, Gauge>
 
 pub fn parse(text: Str) -> Gauges {
+  // Each station begins with no last level, and its levels are restored by its own dialect.
+  claim if succeeds {
+    every station, record in result {
+      record.dialect == dialect_of(station) and record.last is none
+    }
+  }
+
   var gauges: Gauges = Map()
   for entry in csv.decode<Entry>(text, ',') {
     if gauges.has(entry.station) { fail ListedTwice { station: entry.station } }

@@ -209,3 +209,42 @@ spec fn Telegram.other_doubts(self) -> [Doubt] {
   (if sum.group is none { [Doubt { word: sum, reason: :garbled, station }] } else { [] })
     + range_list(0, @dropped()).map(_ => gap)
 }
+
+// What each word of the feed has to do
+
+// Whatever came before, a call sign begins a new telegram. Any other word ends the open one, joins
+// it or is listed. Nothing leaves a telegram until it's settled or listed.
+spec fn has_taken(now: Decoder, before: Decoder, word: Word, found: Added) -> Bool {
+  if Dialect.with_call_sign(word.bytes()) is some(dialect) {
+    return has_closed(now.gauges, before, found)
+      and now.telegram is some(next)
+      and next.dialect == dialect
+      and next.all_words() == [word]
+  }
+
+  if before.telegram is not none and word.is_end_sign() {
+    return has_closed(now.gauges, before, found) and now.telegram is none
+  }
+
+  if not (identical(now.gauges, before.gauges) and found.readings.is_empty()) { return false }
+  listed = found.doubts.map(doubt => doubt.word)
+  if found.doubts.any(doubt => doubt.station is not none) { return false }
+  if before.telegram is some(telegram) and 4 <= word.size <= 6 {
+    held = telegram.all_words() + [word]
+    if telegram.size == 15 { return now.telegram is none and listed == held }
+    return now.telegram is some(next)
+      and next.dialect == telegram.dialect
+      and next.all_words() == held
+      and listed.is_empty()
+  }
+
+  now.telegram == before.telegram and listed == [word]
+}
+
+spec fn has_closed(gauges: Gauges, before: Decoder, found: Added) -> Bool {
+  if before.telegram is some(telegram) {
+    telegram.is_settled(before.gauges, gauges, found)
+  } else {
+    identical(gauges, before.gauges) and found.readings.is_empty() and found.doubts.is_empty()
+  }
+}
