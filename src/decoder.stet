@@ -33,6 +33,8 @@ pub fn Decoder.new(take gauges: Gauges) -> Decoder {
 
 pub inline fn Decoder.read(edit self, word: Word, edit found: Findings) {
   claim adds_to(found, old found) and has_taken(self, old self, word, added(found, old found))
+  claim never panics
+  claim terminates
 
   if stands_for_group(word) {
     @hold(word, edit found)
@@ -58,6 +60,8 @@ fn stands_for_group(word: Word) -> Bool { (word.size - words.group_size).abs() <
 pub fn Decoder.finish(edit self, edit found: Findings) {
   claim adds_to(found, old found) and has_closed(@gauges, old self, added(found, old found))
   claim @telegram is none
+  claim never panics
+  claim terminates
 
   if @telegram is some(telegram) { telegram.decode(edit @gauges, edit found) }
   @telegram = none

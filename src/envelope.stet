@@ -109,3 +109,18 @@ pub spec fn time_in(dialect: Dialect, groups: [Group?]) -> Moment? {
 }
 
 spec fn total(groups: [Group?]) -> Int { groups.sum(group => group else 0) }
+
+// If any one group of a whole telegram turns into another number, the telegram is refused.
+pub proof fn changed_group_is_noticed(dialect: Dialect, groups: [Group?], at: Int, other: Group) {
+  require is_sound(dialect, groups) and is_whole(groups), 0 <= at < groups.size, groups[at] != other
+  claim not is_sound(dialect, groups.with_item_at(at, other))
+
+  changed = groups.with_item_at(at, other)
+  last = groups.size - 1
+  if at < last {
+    prove changed[..last] == groups[..last].with_item_at(at, other)
+    prove total(changed[..last]) == total(groups[..last]) + other - (groups[at] else 0)
+  } else {
+    prove changed[..last] == groups[..last]
+  }
+}

@@ -39,6 +39,8 @@ pub fn Splitter.new() -> Splitter { Splitter { word: Word { line: 1 } } }
 // Calls `visit` with each word that ends in this chunk. An end sign is a word by itself and needs
 // no space after it, so a telegram never waits for the next one.
 pub fn Splitter.split(edit self, chunk: [u8], visit: fn(Word)) {
+  claim terminates
+
   var at = 0
   while at < chunk.size {
     // Most words are clean groups, which are read in one step.
@@ -85,6 +87,11 @@ fn Splitter.gather(edit self, byte: u8) {
 fn ends_word(byte: u8) -> Bool { byte is ' ' | '\n' | '\r' | '\t' | '=' }
 
 fn read_group(text: [u8]) -> Group? {
+  // Four slashes are a reading that wasn't taken, and never a number.
+  claim if text is [first, '/', '/', '/', '/'] and '0' <= first <= '9' {
+    result == (Int(first) - 48) * 10_000 + 9999
+  }
+
   if text.size != group_size { return none }
   if text.ends_with("////") {
     return Int(try text[0].to_digit(10)) * 10_000 + missing_field
