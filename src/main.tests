@@ -67,6 +67,31 @@ test "a telegram's readings are written as soon as it ends" with scenarios {
   })
 }
 
+test "however the feed is cut into reads, all that's found is written once" with scenarios {
+  with_tool(() => {
+    // This ends in a word, in a telegram that has no end sign.
+    feed = concat([example_feed, "noise ", example_feed, good[..good.size - 1]])
+    found = samples.decode(feed)
+    var readings = copy report.readings_header.bytes, doubts = copy report.doubts_header.bytes
+    report.add_readings(edit readings, found.readings)
+    report.add_doubts(edit doubts, found.doubts)
+
+    has_file = each(false, true)
+    process = start_command(
+      if has_file { "--stations stations --doubts doubts" } else { "--stations stations" }
+    )
+    for chunk in feed.chunks(each(1, 7, 60, 200)) {
+      process.type_bytes(chunk)
+      scenarios.wait(1s)
+    }
+
+    process.close_input()
+    expect process.wait_for_exit(1s) == 1
+    expect process.stdout_bytes() == readings
+    expect (if has_file { read_file("doubts") } else { process.stderr() }) == doubts.utf8_lossy()
+  })
+}
+
 fn refusal(message: Str) -> CommandResult {
   CommandResult { exit_code: 2, stderr: "gauges: {message}\n" }
 }
@@ -95,6 +120,16 @@ test "output that's lost makes the exit code 3" with scenarios {
     process = start_command("--stations stations")
     process.close_output()
     process.type_text(good)
+    expect process.wait_for_exit(1m) == 3
+  })
+}
+
+test "doubts that can't be saved make the exit code 3" with scenarios {
+  with_tool(() => {
+    process = start_command("--stations stations --doubts doubts")
+    expect becomes_true(1s, () => process.stdout() == report.readings_header)
+    scenarios.set_disk_fault(:error)
+    process.type_text("noise ")
     expect process.wait_for_exit(1m) == 3
   })
 }

@@ -1,4 +1,6 @@
 import csv
+import ./findings { Reason }
+import ./stations { Station }
 import ./words { Word }
 
 fn reading_row(value: Value, is_checked: Bool = true) -> Text {
@@ -41,6 +43,49 @@ test "a missing reading has an empty cell, and a zero doesn't" {
 test "a value reads back exactly" (number: Thousandths) {
   cell = reading_row(:observed(number)).split(',').get(3) else panic("it has seven cells")
   expect cell.replace(".", "").to_int() == number and cell[cell.size - 4] == '.'
+}
+
+// Few hours, so that neighbors often share one.
+type Hour = Int where 0 <= it <= 2
+
+test "each reading has one row, with its own station, time, measurement and value" (
+  cases: List<(Reading, Hour)>,
+) {
+  readings = cases.map(((reading, hour)) => Reading { ..reading, time: Moment.epoch() + 1h * hour })
+  var out = List<u8>()
+  add_readings(edit out, readings)
+  rows = out.utf8_lossy().lines()
+  expect rows.size == readings.size
+  for at, (reading, hour) in cases {
+    (number, status): (Text, Str) = match reading.value {
+      :observed(n) => ((F64(n) / 1000.0).to_fixed(3), "observed")
+      :restored(n) => ((F64(n) / 1000.0).to_fixed(3), "restored")
+      :missing => ("", "missing")
+    }
+
+    Reading { station, measurement, is_checked, .. } = reading
+    expect rows[at]
+      == "{station},1970-01-01T0{hour}:00:00Z,{measurement},{number},"
+        + "{measurement.symbol},{status},{if is_checked { "yes" } else { "no" }}"
+  }
+}
+
+test "each doubt has one row, with its own line, station and reason" (
+  cases: List<(u32, Reason, Station?)>,
+) {
+  var out = List<u8>()
+  add_doubts(edit out, cases.map(((line, reason, station)) => Doubt {
+    word: Word { line },
+    reason,
+    station,
+  }))
+
+  expect out.utf8_lossy()
+    == cases
+      .map(
+        ((line, reason, station)) => "{line},,{station.map(each => "{each}") else ""},{reason}\n"
+      )
+      .join("")
 }
 
 test "a doubt's row" {
