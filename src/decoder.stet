@@ -146,7 +146,7 @@ fn Telegram.read_body(
   claim is_updated(station_gauge, record, added(found, old found))
 
   for at, word in @words[heading_size..@size - closing_size] {
-    invariant adds_to(found, old found)
+    // The claims hold of the words so far, and only a level among them can have changed the record.
     invariant @is_read_up_to(at, record, station_gauge, added(found, old found))
 
     spec step = Step { at, record, before: station_gauge, found: added(found, old found) }

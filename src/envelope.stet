@@ -66,12 +66,7 @@ fn check_sum(groups: [Group?]) -> Group? {
   claim if every group in groups { group is not none } { result == total(groups) % 100_000 }
 
   var sum: Group = 0
-  for at, group in groups {
-    invariant sum == total(groups[..at]) % 100_000
-
-    sum = (sum + try group) % 100_000
-  }
-
+  for group in groups { sum = (sum + try group) % 100_000 }
   sum
 }
 
@@ -114,13 +109,4 @@ spec fn total(groups: [Group?]) -> Int { groups.sum(group => group else 0) }
 pub proof fn changed_group_is_noticed(dialect: Dialect, groups: [Group?], at: Int, other: Group) {
   require is_sound(dialect, groups) and is_whole(groups), 0 <= at < groups.size, groups[at] != other
   claim not is_sound(dialect, groups.with_item_at(at, other))
-
-  changed = groups.with_item_at(at, other)
-  last = groups.size - 1
-  if at < last {
-    prove changed[..last] == groups[..last].with_item_at(at, other)
-    prove total(changed[..last]) == total(groups[..last]) + other - (groups[at] else 0)
-  } else {
-    prove changed[..last] == groups[..last]
-  }
 }

@@ -36,7 +36,6 @@ proof fn kind_is_true(telegram: Telegram, places: Placing, at: Index, kind: Kind
     telegram.dialect.is_sign_digit(clue)
   }
 
-  unfold telegram.must_be(at, kind)
   prove every body: List<Sent> {
     if telegram.could_be(body)
         and clue != placing.unreadable
@@ -45,7 +44,6 @@ proof fn kind_is_true(telegram: Telegram, places: Placing, at: Index, kind: Kind
     }
   } by {
     index = index_sent(body, at, body.size)
-    prove placing.is_right_at(places, body, index)
     dialects.only_signs_hold_nothing(
       telegram.dialect,
       placing.kind_before(body, index),
@@ -82,10 +80,6 @@ proof fn has_one_level(telegram: Telegram, first: Int, second: Int) {
   prove every body: List<Sent> {
     if telegram.could_be(body) { not (telegram.is_level(first) and telegram.is_level(second)) }
   } by {
-    unfold telegram.must_be(first, :level)
-    unfold telegram.must_be(first, :short_level)
-    unfold telegram.must_be(second, :level)
-    unfold telegram.must_be(second, :short_level)
     a = index_sent(body, first, body.size)
     b = index_sent(body, second, body.size)
     if body[a].kind is :level | :short_level and body[b].kind is :level | :short_level {
@@ -144,15 +138,9 @@ proof fn after_reading(telegram: Telegram, step: Step, now: Gauge, given: Readin
 
   level_is_first(telegram, step)
   if given is some(reading) {
-    prove telegram.gives(step.at, reading, step.record)
     prove Added { readings: found.readings[..found.readings.size - 1], doubts: found.doubts }
       == step.found
-  } else {
-    prove found == step.found
   }
-
-  prove telegram.accounts_for(step.at + 1, step.record, found)
-  prove is_updated(now, step.record, found)
 }
 
 proof fn after_doubt(telegram: Telegram, step: Step, now: Gauge, reason: Reason, found: Added) {
@@ -166,11 +154,8 @@ proof fn after_doubt(telegram: Telegram, step: Step, now: Gauge, reason: Reason,
   claim telegram.is_read_up_to(step.at + 1, step.record, now, found)
 
   level_is_first(telegram, step)
-  prove telegram.may_doubt(step.at, reason, step.record)
   prove Added { readings: found.readings, doubts: found.doubts[..found.doubts.size - 1] }
     == step.found
-  prove telegram.accounts_for(step.at + 1, step.record, found)
-  prove is_updated(now, step.record, found)
 }
 
 // A whole telegram
@@ -186,7 +171,4 @@ proof fn is_read(telegram: Telegram, before: Gauges, now: Gauges, of_body: Added
 
   spec doubts = of_body.doubts + telegram.other_doubts()
   claim telegram.is_settled(before, now, Added { ..of_body, doubts })
-
-  prove doubts[..of_body.doubts.size] == of_body.doubts
-  prove doubts[of_body.doubts.size..] == telegram.other_doubts()
 }

@@ -20,7 +20,6 @@ pub proof fn only_signs_hold_nothing(dialect: Dialect, previous: Kind, digit: Di
   }
 
   prove has_only_signs_and_values
-  prove digits[digit] == digit
   prove is_sign_or_value(dialect, previous, digit)
 }
 
@@ -46,5 +45,4 @@ pub proof fn level_comes_once(dialect: Dialect, previous: Kind, digit: Digit) {
   claim keeps_level_in_order(dialect, previous, digit)
 
   prove has_levels_in_order
-  prove digits[digit] == digit
 }

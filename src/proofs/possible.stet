@@ -14,7 +14,6 @@ const has_no_stray_moves: Bool = Dialect.all.all(
 proof fn move_is_real(dialect: Dialect, previous: Kind, digit: Digit) {
   claim has_no_stray_move(dialect, previous, digit)
   prove has_no_stray_moves
-  prove digits[digit] == digit
 }
 
 // For each dialect, kind and next kind, a digit that leads from the one to the other.
@@ -116,10 +115,6 @@ spec fn first_kind(kinds: Kinds) -> Kind {
   if kinds == 0 { :heading } else { Kind.all[kinds.trailing_zeros()] }
 }
 
-proof fn only_has_its_own(kind: Kind, other: Kind) {
-  claim has(only(kind), other) == (kind == other)
-}
-
 proof fn some_group_fits(
   dialect: Dialect,
   previous: Kind,
@@ -133,18 +128,16 @@ proof fn some_group_fits(
   claim has(kinds, sent.kind) and dialect.next(previous, sent.digit) == sent.kind
   claim clue == sent.digit or clue == unreadable
 
-  unfold some_group(dialect, previous, clue, kinds, is_dropped)
   moves = tables[Int(dialect)][clue][Int(previous)]
-  prove has(kinds & moves, sent.kind)
   prove has(kinds, sent.kind) and has(moves, sent.kind)
   if clue == unreadable { kind_is_real(dialect, previous, sent.kind) }
   move_is_real(dialect, previous, sent.digit)
   move_is_in_table(dialect, previous, sent.digit)
   prove has(tables[Int(dialect)][sent.digit][Int(previous)], sent.kind)
   prove dialect.next(previous, sent.digit) is not none
-  if dialect.next(previous, sent.digit) is some(kind) { only_has_its_own(kind, sent.kind) }
 }
 
+// From a viable kind, some group leads to another, until the body is complete.
 proof fn can_be_finished(
   body: [Sent],
   dialect: Dialect,
@@ -168,7 +161,7 @@ proof fn can_be_finished(
   } else if at < clues.size and has(before(viable[gone][at + 1], table[clues[at]]), previous) {
     sent = some_group(dialect, previous, clues[at], viable[gone][at + 1], false)
     some_group_fits(dialect, previous, clues[at], viable[gone][at + 1], false)
-    one_more(body, dialect, clues, gone, at, sent)
+    one_more(body, dialect, clues, gone, at, sent)  // The longer body leaves one more clue.
     can_be_finished(body + [sent], dialect, clues, dropped, viable, gone, at + 1)
   } else {
     sent = some_group(dialect, previous, unreadable, viable[gone + 1][at], true)
