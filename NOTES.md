@@ -11,6 +11,11 @@ owner's to overrule.
 - **Should a damaged telegram be read at all?** It is, since the spec asks the reader to find its
   place again. But its sum can't be checked, so a digit that has also turned into another digit
   would go unseen. Its readings are marked, so that a user can leave them out.
+- **Should a level that's restored from an unchecked one be marked as unchecked too?** It isn't. The
+  mark is only about a reading's own telegram, so a wrong leading digit in an unchecked level would
+  pass into later ones that are marked `yes`.
+- **Should a signal make the reader write the telegram that's open?** It doesn't. Ctrl-C or SIGTERM
+  ends it at once, and that telegram's words aren't listed. Closing the feed loses nothing.
 
 ## Rules that must always hold
 1. A garbled or dropped group never puts another value under the wrong measurement.

@@ -70,27 +70,56 @@ be checked, so a changed digit or an added word elsewhere may go unseen. Those r
 under `checked`. Nor does the sum show two changes that cancel out.
 
 ## What's proved
-- However many of a body's groups are dropped or unreadable, each of the rest is given the kind that
-  it was sent as, or none, and each that came just before a dropped one is marked.
-- A telegram is accepted only if its heading and its closing name the same station, in the call
-  sign's country.
-- A short level is restored exactly when one level, and no other, has its digits and lies within the
-  allowed change of the last level. The result is that level.
-- A field of 9999 becomes a missing reading, whose cell is empty, and no other field does. It leaves
-  the station's last level alone.
-- Five digits are read as their value, and a conversion is the nearest thousandth by its unit's
-  factor.
-- No feed makes an index, a sum or a conversion in this program fail, apart from counting past 2^63.
+These hold from the words of a feed to the readings and doubts that are handed over to be written.
+src/rules/decoder.stet states most of them.
+
+- **Station.** A reading has the station that both ends of its own telegram name, in the call sign's
+  country, and its heading's time.
+- **Measurement.** However many of a body's groups were dropped or unreadable, a reading has the
+  measurement that its own group was sent as, and that group's value. None comes from a group that
+  was sent just before a dropped one.
+- **Missing readings.** A reading is missing just when its field is 9999. Its value's cell is empty
+  just then.
+- **Short levels.** A restored level is the only one that has its digits and lies within the allowed
+  change of its own station's last level. In an undamaged body, it's restored whenever there's one.
+- **The last level.** It becomes each level that's written for its station, checked or not, and is
+  forgotten when no level fits. Nothing else changes it.
+- **Nothing is lost.** Each word begins a telegram, joins it, ends it or is listed. Then either all
+  of that telegram's words are listed, or each word of its body is a sign, or has one reading or one
+  doubt. Each dropped group of a telegram that's read is listed too.
+- **The next telegram is read.** A call sign begins one, whatever came before. It's refused only if
+  its envelope is wrong, its station isn't listed, or its dialect allows no body that could have
+  left it. In an undamaged body, only a short level can be doubted.
+- **The sum.** A reading is marked as checked just when no group of its telegram was dropped and all
+  are numbers, and then the sum is right. Such a telegram is refused if one group turns into another
+  number.
+- **Numbers.** A conversion is the nearest thousandth by its unit's factor.
+- **No crash.** No word makes the decoder panic or hang. No feed makes an index, a sum or a
+  conversion in this program fail, apart from counting past 2^63.
+
+The proof about measurements takes it that a body's groups were only dropped or made unreadable. It
+doesn't cover a word that's added or a digit that turns into another, in a telegram whose sum can't
+be checked.
 
 ## What's only tested
-The code that joins those parts is only tested. So are splitting the feed into words, reading `////`
-as 9999, the dialects' tables and factors, times, the sum and the rest of the CSV.
+- **Splitting the feed into words** is compared with a plain version. Just the helpers that read
+  five digits as their value, and `////` as 9999, are proved.
+- **The tables and times.** The proofs use the program's own call signs, state tables, signs, units
+  and factors, and its way of reading a heading's time. Tests say that those are right.
+- **Reading the stations file,** though it's proved that each station starts with no last level.
+- **Writing.** Each reading and doubt gets one row, however the feed is cut into reads, and even if
+  it then fails.
+- **Memory.** The splitter and the decoder allocate nothing but their findings, and the whole
+  program gets through 10 MB of telegrams, damage or noise with a limit of 1 MB.
+- **A damaged body keeps all that it can.** A group is left unplaced only if its kind really is
+  unsure.
 
-The tests send every body of every dialect, turn each of its words into some 40 other things, and
-cut every run of bytes out of a sample of feeds. No false reading may come out. They also check that
-a group is left unplaced only if its kind really is unsure. A script sends 300,000 telegrams from
-50,000 stations through the built program, with a tenth of them damaged.
+The tests also send every body of every dialect, turn each of its words into some 40 other things,
+and cut every run of bytes out of a sample of feeds. No false reading may come out. With the changed
+words, and with each cut of a full telegram, every value has to be a reading or a doubt. A plain
+model follows the stations' last levels. A script sends 300,000 telegrams from 50,000 stations
+through the built program, with a tenth of them damaged.
 
-Speed and memory were measured by hand. Twelve million such telegrams (880 MB) take about 5 seconds
-on one core, or 10 with `--doubts`, which syncs its file as it goes. Memory stays under 15 MB, even
-when the feed is hundreds of megabytes of noise.
+The built program's speed and memory were measured by hand. Twelve million such telegrams (880 MB)
+take 5 to 8 seconds on one core, or about 10 with `--doubts`, which syncs its file as it goes.
+Memory stays under 15 MB, even when the feed is hundreds of megabytes of noise.
