@@ -78,8 +78,7 @@ src/rules/decoder.stet states most of them.
 - **Measurement.** However many of a body's groups were dropped or unreadable, a reading has the
   measurement that its own group was sent as, and that group's value. None comes from a group that
   was sent just before a dropped one.
-- **Missing readings.** A reading is missing just when its field is 9999. Its value's cell is empty
-  just then.
+- **Missing readings.** A reading is missing just when its field is 9999.
 - **Short levels.** A restored level is the only one that has its digits and lies within the allowed
   change of its own station's last level. In an undamaged body, it's restored whenever there's one.
 - **The last level.** It becomes each level that's written for its station, checked or not, and is
@@ -108,7 +107,7 @@ be checked.
   and factors, and its way of reading a heading's time. Tests say that those are right.
 - **Reading the stations file,** though it's proved that each station starts with no last level.
 - **Writing.** Each reading and doubt gets one row, however the feed is cut into reads, and even if
-  it then fails.
+  it then fails. Just the helper that writes a value is proved to write nothing for a missing one.
 - **Memory.** The splitter and the decoder allocate nothing but their findings, and the whole
   program gets through 10 MB of telegrams, damage or noise with a limit of 1 MB.
 - **A damaged body keeps all that it can.** A group is left unplaced only if its kind really is
@@ -121,5 +120,5 @@ model follows the stations' last levels. A script sends 300,000 telegrams from 5
 through the built program, with a tenth of them damaged.
 
 The built program's speed and memory were measured by hand. Twelve million such telegrams (880 MB)
-take 5 to 8 seconds on one core, or about 10 with `--doubts`, which syncs its file as it goes.
+take 5 to 8 seconds on one core, or 10 to 13 with `--doubts`, which syncs its file as it goes.
 Memory stays under 15 MB, even when the feed is hundreds of megabytes of noise.
