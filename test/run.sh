@@ -29,6 +29,10 @@ expect_exit 1 "$PROGRAM" --stations stations --doubts doubts < damaged
 expect_text doubts '1,10846,,wrong_sum'
 expect_exit 1 "$PROGRAM" --stations stations --doubts /dev/null damaged
 
+cp damaged original
+expect_exit 2 "$PROGRAM" --stations stations --doubts damaged < damaged
+cmp damaged original
+
 expect_exit 2 "$PROGRAM" --stations stations missing
 expect_text err 'no such file or folder'
 
