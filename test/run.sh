@@ -29,9 +29,21 @@ expect_exit 1 "$PROGRAM" --stations stations --doubts doubts < damaged
 expect_text doubts '1,10846,,wrong_sum'
 expect_exit 1 "$PROGRAM" --stations stations --doubts /dev/null damaged
 
-cp damaged original
-expect_exit 2 "$PROGRAM" --stations stations --doubts damaged < damaged
-cmp damaged original
+# However the feed is handed over, and whichever name --doubts has for an input, neither changes.
+cat stations damaged > original
+ln damaged hard_link
+ln -s damaged link
+for doubts in damaged ./damaged hard_link link stations; do
+  for feed in 'damaged' 'link' '< damaged' '- < damaged' '< hard_link' '/dev/stdin < damaged'; do
+    expect_exit 2 sh -c "\"\$PROGRAM\" --stations stations --doubts $doubts $feed"
+    expect_text err '--doubts is one of the inputs'
+    cat stations damaged | cmp - original
+  done
+done
+
+# Standard input is no input if the feed is named, or if there's nothing behind it.
+expect_exit 1 "$PROGRAM" --stations stations --doubts doubts damaged < doubts
+expect_exit 0 "$PROGRAM" --stations stations --doubts /dev/null < /dev/null
 
 expect_exit 2 "$PROGRAM" --stations stations missing
 expect_text err 'no such file or folder'
