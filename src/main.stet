@@ -7,7 +7,7 @@ must only panic explicitly
 
 import cli
 import io
-import system
+import system { Stdin }
 import ./decoder { Decoder }
 import ./findings { Findings }
 import ./report
@@ -31,13 +31,18 @@ fn read_stations(file: cli.File) -> stations.Gauges {
   stations.parse(text) catch e { fail Failure.bad_input("{file.text()}: {e}") }
 }
 
+fn is_input(path: Path, options: Options) -> Bool {
+  if io.is_same_file(path, options.stations.path()) { return true }
+  if options.feed?.path() is some(feed) { return io.is_same_file(path, feed) }
+
+  // Standard input has no name, but it may have been redirected from a file.
+  Stdin.stat_file() is :ok(feed) and io.stat(path) is some(file) and file.is_same_file(feed)
+}
+
 fn check_doubts_file(options: Options) {
   doubts = options.doubts else return
-  inputs = [options.stations.path(), options.feed?.path() else options.stations.path()]
-  for input in inputs {
-    is_input = io.is_same_file(doubts.path(), input) catch e { fail Failure.bad_input("{e}") }
-    if is_input { fail Failure.bad_input("--doubts is one of the inputs") }
-  }
+  is_taken = is_input(doubts.path(), options) catch e { fail Failure.bad_input("{e}") }
+  if is_taken { fail Failure.bad_input("--doubts is one of the inputs") }
 }
 
 type Output { doubts_file: Path?, has_doubts: Bool = false, buffer: List<u8> = [] }
