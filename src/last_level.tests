@@ -103,6 +103,14 @@ test "a full level is remembered even if its telegram is unchecked" {
     == [(:observed(19_900), false), (:restored(20_150), true)]
 }
 
+test "a wrong digit in an unchecked level doesn't come back as checked" {
+  // The river is at 9.95 m.
+  first = telegram(51_201, "10995 33120").replace("10995 33120", "17995 33?20")
+  feed = first + telegram(51_201, "20012", day: 8) + telegram(51_201, "20030", day: 9)
+  expect decode(feed).readings.map(each => (each.value, each.is_checked))
+    == [(:observed(79_950), false), (:restored(80_120), false), (:restored(80_300), false)]
+}
+
 test "whatever comes between a full level and a short one, the model agrees" {
   sender = each(Sender.all)
   first = Report { sender, day: 2, level: 1990, form: :full }
