@@ -136,3 +136,21 @@ test "any reports from any stations are read as the model reads them" (reports: 
   expect agrees_with_model(reports)
   expect agrees_with_model(firsts + reports)
 }
+
+// Whatever the unchecked telegrams hold, true or false, each reading that's marked as checked would
+// have been the same without them.
+fn needs_no_unchecked_telegram(reports: [Report]) -> Bool {
+  whole = reports.filter(report => report.damage == :undamaged)
+  without = decode(whole.map(report => report.text()).join("")).readings
+  found = decode(reports.map(report => report.text()).join("")).readings
+  found.all(reading => not reading.is_checked or without.has(reading))
+}
+
+test "no checked reading rests on an unchecked telegram" (sender: Sender, reports: List<Report>) {
+  first = Report { sender, day: 1, level: 2000, form: :full }
+  expect needs_no_unchecked_telegram([first] + reports)
+
+  // One station's reports on one day are the likeliest to be restored from each other.
+  close = reports.map(report => Report { ..report, sender, day: 1 })
+  expect needs_no_unchecked_telegram([first] + close)
+}
