@@ -11,9 +11,6 @@ owner's to overrule.
 - **Should a damaged telegram be read at all?** It is, since the spec asks the reader to find its
   place again. But its sum can't be checked, so a digit that has also turned into another digit
   would go unseen. Its readings are marked, so that a user can leave them out.
-- **Should a level that's restored from an unchecked one be marked as unchecked too?** It isn't. The
-  mark is only about a reading's own telegram, so a wrong leading digit in an unchecked level would
-  pass into later ones that are marked `yes`.
 - **Should a signal make the reader write the telegram that's open?** It doesn't. Ctrl-C or SIGTERM
   ends it at once, and that telegram's words aren't listed. Closing the feed loses nothing.
 
@@ -25,6 +22,7 @@ owner's to overrule.
 5. No value that arrives is lost in silence: it becomes a reading, or it's listed as doubtful.
 6. Whatever the feed holds, the reader carries on, and reads the next whole telegram.
 7. However long the feed runs, the reader keeps only one telegram and one small record per station.
+8. A reading that's marked as checked never rests on a telegram whose sum couldn't be checked.
 
 ## Other rules
 - The allowed change is the daily one times the days since the last level, before or after it. Part

@@ -67,7 +67,9 @@ left what arrived, and keeps the values on which they all agree.
 
 Two faults in one telegram can hide each other. If a group is unreadable or dropped, the sum can't
 be checked, so a changed digit or an added word elsewhere may go unseen. Those readings have `no`
-under `checked`. Nor does the sum show two changes that cancel out.
+under `checked`. So does a level that's restored from such a level, and each one after it until the
+station sends a full level in a whole telegram. The sum doesn't show two changes that cancel out, or
+two groups that change places.
 
 ## What's proved
 These hold from the words of a feed to the readings and doubts that are handed over to be written.
@@ -89,9 +91,9 @@ src/rules/decoder.stet states most of them.
 - **The next telegram is read.** A call sign begins one, whatever came before. It's refused only if
   its envelope is wrong, its station isn't listed, or its dialect allows no body that could have
   left it. In an undamaged body, only a short level can be doubted.
-- **The sum.** A reading is marked as checked just when no group of its telegram was dropped and all
-  are numbers, and then the sum is right. Such a telegram is refused if one group turns into another
-  number.
+- **The sum.** A telegram is whole if no group was dropped and all are numbers. It's refused if its
+  sum is wrong, as it is if one group turns into another number. A reading is marked as checked just
+  when its telegram is whole, and any level that it was restored from was checked too.
 - **Numbers.** A conversion is the nearest thousandth by its unit's factor.
 - **No crash.** No word makes the decoder panic or hang. No feed makes an index, a sum or a
   conversion in this program fail, apart from counting past 2^63.

@@ -194,30 +194,41 @@ fn Telegram.read_word(
   // digits.
   if places.may_precede_gap[at] { fail :next_to_gap }
 
-  value = read_value(kind, unit, field(group), opened.time, edit station_gauge) catch refusal {
+  (value, is_checked) = read_value(
+    kind,
+    unit,
+    field(group),
+    opened,
+    edit station_gauge,
+  ) catch refusal {
     fail Reason.of_refusal(refusal)
   }
 
-  Envelope { station, time, is_checked, .. } = opened
-  Reading { station, time, measurement, value, is_checked }
+  Reading { station: opened.station, time: opened.time, measurement, value, is_checked }
 }
 
+// Returns the value, and whether it's checked.
 fn read_value(
   kind: Kind,
   unit: Unit,
   digits: Field,
-  time: Moment,
+  opened: Envelope,
   edit station_gauge: Gauge,
-) -> Value {
+) -> (Value, Bool) {
   // A reading that wasn't taken never becomes a number, or the station's last level.
-  claim (succeeds and result == :missing) == (digits == 9999)
+  claim (succeeds and result.0 == :missing) == (digits == 9999)
   claim if digits == 9999 { station_gauge == old station_gauge }
 
-  if digits == missing_field { return :missing }
+  Envelope { time, is_checked, .. } = opened
+  if digits == missing_field { return (:missing, is_checked) }
   if kind == :short_level {
-    return :restored(unit.convert(station_gauge.restore(digits, time)))
+    restored = station_gauge.restore(digits, time, is_checked)
+    return (:restored(unit.convert(restored.level)), restored.is_checked)
   }
 
-  if kind == :level { station_gauge.remember(digits, time) }
-  :observed(unit.convert(digits))
+  if kind == :level {
+    station_gauge.remember(Sighting { level: digits, time, is_checked })
+  }
+
+  (:observed(unit.convert(digits)), is_checked)
 }

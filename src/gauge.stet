@@ -15,7 +15,8 @@ type Days = Int where 1 <= it <= 14_000_000
 
 pub type Refusal = too_many_digits | no_last_level | no_level_fits | several_levels_fit
 
-pub data Sighting { level: Level, time: Moment }
+// A level is checked if its telegram was, and so was any level that it was restored from.
+pub data Sighting { level: Level, time: Moment, is_checked: Bool }
 
 pub type Gauge {
   pub readonly dialect: Dialect,
@@ -35,16 +36,25 @@ table short_level_modulus(dialect: Dialect) -> Int {
 
 // The level that arrived last counts, whatever its time. If the latest time counted, one telegram
 // with a wrong year would hold a station's record for good.
-pub fn Gauge.remember(edit self, level: Level, time: Moment) {
-  claim self == (old self).with_last(Sighting { level, time })
+pub fn Gauge.remember(edit self, sighting: Sighting) {
+  claim self == (old self).with_last(sighting)
 
-  @last = Sighting { level, time }
+  @last = sighting
 }
 
-// Returns the level that ends in these digits, which then becomes the last level.
-pub fn Gauge.restore(edit self, digits: Field, time: Moment) -> Level fails Refusal {
+// Returns the level that ends in these digits, which then becomes the last level. `is_checked` is
+// about the digits' own telegram.
+pub fn Gauge.restore(edit self, digits: Field, time: Moment, is_checked: Bool) -> Sighting
+    fails Refusal {
   // It succeeds just when exactly one level fits, and returns that one.
-  claim if succeeds { (old self).is_only_fit(result, digits, time) }
+  claim if succeeds {
+    (old self).is_only_fit(result.level, digits, time) and result.time == time
+  }
+
+  claim if succeeds {
+    result.is_checked == (is_checked and (old self).has_checked_level())
+  }
+
   claim if fails {
     every level: Level { not (old self).is_only_fit(level, digits, time) }
   }
@@ -65,7 +75,7 @@ pub fn Gauge.restore(edit self, digits: Field, time: Moment) -> Level fails Refu
   claim (fails :too_many_digits) == (digits >= short_level_modulus(@dialect))
   claim (fails :no_last_level) == (old @last is none and not fails :too_many_digits)
   claim if succeeds {
-    self == (old self).with_last(Sighting { level: result, time })
+    self == (old self).with_last(result)
   } else if fails :no_level_fits {
     self == (old self).with_last(none)
   } else {
@@ -92,8 +102,9 @@ pub fn Gauge.restore(edit self, digits: Field, time: Moment) -> Level fails Refu
     fail :several_levels_fit
   }
 
-  @remember(level, time)
-  level
+  sighting = Sighting { level, time, is_checked: is_checked and last.is_checked }
+  @remember(sighting)
+  sighting
 }
 
 // In whole steps of the dialect's unit.
@@ -111,6 +122,8 @@ fn days_apart(a: Moment, b: Moment) -> Days {
 }
 
 pub spec fn Gauge.with_last(self, last: Sighting?) -> Gauge { Gauge { ..self, last } }
+
+pub spec fn Gauge.has_checked_level(self) -> Bool { @last is some(last) and last.is_checked }
 
 pub spec fn Gauge.is_only_fit(self, level: Level, digits: Int, time: Moment) -> Bool {
   @fits(level, digits, time)

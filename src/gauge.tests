@@ -2,12 +2,12 @@ const start = Moment.from_seconds(1_800_000_000)
 
 fn gauge_at(dialect: Dialect, level: Level, daily_change: DailyChange) -> Gauge {
   var gauge = Gauge.new(dialect, daily_change)
-  gauge.remember(level, start)
+  gauge.remember(Sighting { level, time: start, is_checked: true })
   gauge
 }
 
 fn restored(take gauge: Gauge, digits: Field, later: Duration = 24h) -> Level {
-  gauge.restore(digits, start + later)
+  gauge.restore(digits, start + later, is_checked: true).level
 }
 
 test "digits are restored across a carry, up or down" {
@@ -49,27 +49,28 @@ test "a short level needs a last level, and no more digits than its dialect send
 test "a restored level is the start for the next" {
   var gauge = gauge_at(:thailand, 800, 40)
   for day in 1..=10 {
-    expect gauge.restore(day * 35 % 100, start + 24h * day) == 800 + day * 35
+    expect gauge.restore(day * 35 % 100, start + 24h * day, is_checked: true).level
+      == 800 + day * 35
   }
 }
 
 test "after a jump that's too large, waiting doesn't bring a wrong level within reach" {
   // The river has risen to 860. By the second day, 760 would be the only level that fits.
   var gauge = gauge_at(:thailand, 800, 20)
-  expect gauge.restore(60, start + 24h) fails :no_level_fits
-  expect gauge.restore(60, start + 48h) fails :no_last_level
+  expect gauge.restore(60, start + 24h, is_checked: true) fails :no_level_fits
+  expect gauge.restore(60, start + 48h, is_checked: true) fails :no_last_level
 }
 
 test "a level that's unsure, or has too many digits, leaves the last level alone" {
   var gauge = gauge_at(:thailand, 800, 50)
-  expect gauge.restore(50, start + 24h) fails :several_levels_fit
-  expect gauge.restore(810, start + 24h) fails :too_many_digits
-  expect gauge.restore(10, start + 24h) == 810
+  expect gauge.restore(50, start + 24h, is_checked: true) fails :several_levels_fit
+  expect gauge.restore(810, start + 24h, is_checked: true) fails :too_many_digits
+  expect gauge.restore(10, start + 24h, is_checked: true).level == 810
 }
 
 test "a level with a wrong year is forgotten at the next full one" {
   var gauge = Gauge.new(:laos, 50)
-  gauge.remember(900, start + 24h * 36_500)
-  gauge.remember(845, start)
-  expect gauge.restore(850, start + 12h) == 850
+  gauge.remember(Sighting { level: 900, time: start + 24h * 36_500, is_checked: true })
+  gauge.remember(Sighting { level: 845, time: start, is_checked: true })
+  expect gauge.restore(850, start + 12h, is_checked: true).level == 850
 }

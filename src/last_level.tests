@@ -43,9 +43,10 @@ fn Report.text(self) -> Text {
   }
 }
 
+// Each Bool says whether a level is checked.
 data Model {
-  last: Map<Station, (Int, Day)> = Map(),
-  values: List<(Station, Value)> = [],
+  last: Map<Station, (Int, Day, Bool)> = Map(),
+  values: List<(Station, Value, Bool)> = [],
   refusals: List<(Station?, Reason)> = [],
 }
 
@@ -53,12 +54,13 @@ fn Model.read(edit self, report: Report) {
   if report.damage is :garbled_level | :wrong_sum { return }
   station = report.sender.station
   unit = units.usual_unit(stations.dialect_of(station), :level)
+  is_whole = report.damage == :undamaged
   match report.form {
-    :missing_full | :missing_short => @values.push((station, :missing))
+    :missing_full | :missing_short => @values.push((station, :missing, is_whole))
     :too_long => @refusals.push((station, :too_many_digits))
     :full => {
-      @last[station] = (report.level, report.day)
-      @values.push((station, :observed(unit.convert(report.level))))
+      @last[station] = (report.level, report.day, is_whole)
+      @values.push((station, :observed(unit.convert(report.level)), is_whole))
     }
     :short => match @levels_that_fit(report) {
       none => @refusals.push((station, :no_last_level))
@@ -67,8 +69,9 @@ fn Model.read(edit self, report: Report) {
         @refusals.push((station, :no_level_fits))
       }
       some([level]) => {
-        @last[station] = (level, report.day)
-        @values.push((station, :restored(unit.convert(level))))
+        is_checked = is_whole and @last.get(station) is some((_, _, true))
+        @last[station] = (level, report.day, is_checked)
+        @values.push((station, :restored(unit.convert(level)), is_checked))
       }
       else => @refusals.push((station, :several_levels_fit))
     }
@@ -77,7 +80,7 @@ fn Model.read(edit self, report: Report) {
 
 fn Model.levels_that_fit(self, report: Report) -> List<Int>? {
   sender = report.sender
-  (last, day) = try @last.get(sender.station)
+  (last, day, _) = try @last.get(sender.station)
   centimeters = (if sender.modulus == 100 { 30 } else { 50 }) * max((report.day - day).abs(), 1)
   var levels = List<Int>()
   for level in report.level % sender.modulus..9999 by sender.modulus {
@@ -92,7 +95,8 @@ fn agrees_with_model(reports: [Report]) -> Bool {
   for report in reports { model.read(report) }
   found = decode(reports.map(report => report.text()).join(""))
   refusals = found.doubts.filter(doubt => doubt.reason is not :garbled | :wrong_sum)
-  found.readings.map(reading => (reading.station, reading.value)) == model.values
+  found.readings.map(reading => (reading.station, reading.value, reading.is_checked))
+      == model.values
     and refusals.map(doubt => (doubt.station, doubt.reason)) == model.refusals
 }
 
@@ -100,7 +104,7 @@ test "a full level is remembered even if its telegram is unchecked" {
   first = Report { sender: :laos, day: 1, level: 1990, form: :full, damage: :garbled_sum }
   second = Report { sender: :laos, day: 2, level: 2015, form: :short }
   expect decode(first.text() + second.text()).readings.map(each => (each.value, each.is_checked))
-    == [(:observed(19_900), false), (:restored(20_150), true)]
+    == [(:observed(19_900), false), (:restored(20_150), false)]
 }
 
 test "a wrong digit in an unchecked level doesn't come back as checked" {

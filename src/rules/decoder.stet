@@ -59,11 +59,14 @@ spec fn Telegram.is_sign(self, at: Int) -> Bool {
 }
 
 // A reading has its own telegram's station and time, and its own group's measurement and value.
+// It's checked if its telegram is whole, unless it was restored from a level that wasn't checked.
 spec fn Telegram.gives(self, at: Int, reading: Reading, record: Gauge) -> Bool {
   group = @body().get(at)?.group else return false
   @station() == reading.station
     and envelope.time_in(@dialect, @groups()) == reading.time
-    and envelope.is_whole(@groups()) == reading.is_checked
+    and reading.is_checked
+      == (envelope.is_whole(@groups())
+        and (reading.value is not :restored(_) or record.has_checked_level()))
     and any kind: Kind {
       @must_be(at, kind)
         and units.meaning(@dialect, kind) is some((measurement, unit))
@@ -163,6 +166,7 @@ spec fn remembers(now: Gauge, before: Gauge, reading: Reading) -> Bool {
   number = units.usual_unit(stations.dialect_of(reading.station), :level).convert(last.level)
   now == before.with_last(last)
     and last.time == reading.time
+    and last.is_checked == reading.is_checked
     and reading.value is :observed(written) | :restored(written)
     and written == number
 }
