@@ -143,6 +143,12 @@ test "the start of one station's telegram isn't joined to the end of another's" 
   )
 }
 
+test "a whole telegram is read even if something runs into its call sign" {
+  // These are a byte-order mark, a garbled line break and a telegram that was cut off.
+  before = each("\u{feff}", "=#", "LAO 01027 51201 07071 109")
+  expect values(before + telegram(51_202, "10020")) == [(:level, :observed(200))]
+}
+
 test "a telegram that never ends isn't kept" {
   found = decode_feed("LAO" + " 10845".repeat(100) + " " + telegram(51_201, "10845"))
   expect found.doubts.count(doubt => doubt.reason == :too_many_groups) == 17
