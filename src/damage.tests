@@ -190,10 +190,24 @@ test "however many words are dropped or unreadable, nothing false is reported" (
 }
 
 test "after any noise, the next telegram is read" (noise: List<u8>) {
-  sent = send(51_202, fullest_body(:laos), 2)
-  feed = concat([noise, "\n", sent.text])
+  dialect = each(Dialect.all)
+  sent = send(station_in(dialect), fullest_body(dialect), 2)
+  feed = concat([noise, each("\n", ""), sent.text])
   expect decode(feed).readings.map(reading => fact(reading)) == sent.facts
   expect accounts_for_each_word(feed)
+}
+
+test "wherever a telegram is cut off, the next one is read" {
+  first = each(Dialect.all)
+  second = each(Dialect.all)
+  cut = send(station_in(first), fullest_body(first), 1)
+  next = send(station_in(second), fullest_body(second), 2)
+  for size in 0..cut.text.size {
+    feed = cut.text[..size] + next.text
+    facts = decode(feed).readings.map(reading => fact(reading))
+    expect facts == next.facts or facts == cut.facts + next.facts
+    expect accounts_for_each_word(feed)
+  }
 }
 
 test "wherever the line goes dead and comes back, nothing false is reported" {
