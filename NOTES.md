@@ -35,7 +35,8 @@ owner's to overrule.
 - A telegram that has lost its end sign is read at the next call sign, or when the feed ends or
   can't be read any further.
 - A telegram that's sent twice is written twice. One that leaves no trace isn't noticed.
-- Spaces, tabs and line breaks all separate words. Call signs are in capitals.
+- Spaces, tabs and line breaks all separate words. Call signs are in capitals. One needs no
+  space before it, but it does after it.
 - A garbled word of four to six characters stands for one group. Any other is listed at once and
   holds no place, so doubts aren't always in the feed's order.
 - A doubt shows a word's first 16 bytes, with `?` for anything but a letter, a digit, `/` or `=`. It

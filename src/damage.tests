@@ -1,10 +1,12 @@
 // Damages feeds whose true readings are known, and expects that nothing false is ever reported,
 // and that no value is lost in silence.
+import ./decoder { Decoder }
 import ./dialects { Dialect, Kind }
-import ./findings { Reading }
+import ./findings { Findings, Reading }
 import ./samples { all_bodies, decode, gauges, telegram }
 import ./stations
 import ./units { Measurement }
+import ./words { Splitter, Word }
 
 data Fact { station: Int, time: Moment, measurement: Measurement, value: Int? }
 
@@ -85,13 +87,21 @@ fn signs_after(word: [u8]) -> Str? {
   }
 }
 
+// Gives each word a line of its own, so that a doubt shows which one it's about.
+fn decode_with_a_line_each(feed: [u8]) -> Findings {
+  var splitter = Splitter.new(), arrived = List<Word>()
+  splitter.split(concat([feed, "\n"]), word => arrived.push(word))
+  var feed_decoder = Decoder.new(gauges), found = Findings {}
+  for at, word in arrived { feed_decoder.read(Word { ..word, line: at + 1 }, edit found) }
+  feed_decoder.finish(edit found)
+  found
+}
+
 // Each word of any feed is listed once as doubtful, or has one reading, or holds no value: it's a
 // sign, or it's in the heading or the closing of a telegram that wasn't refused.
 fn accounts_for_each_word(feed: [u8]) -> Bool {
-  // With a line for each word, a doubt shows which one it's about.
-  spaced = feed.replace("=", " = ")
-  sent = spaced.split_in(ascii_set(" \t\r\n")).filter(word => not word.is_empty())
-  found = decode(sent.join("\n"))
+  sent = samples.words_of(feed)
+  found = decode_with_a_line_each(feed)
   var is_listed = List.filled(sent.size, false)
   for doubt in found.doubts {
     if doubt.reason == :dropped { continue }

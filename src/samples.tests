@@ -26,6 +26,20 @@ pub fn decode(feed: [u8]) -> Findings {
   found
 }
 
+// A feed's words, as NOTES.md describes them.
+pub fn words_of(feed: [u8]) -> List<List<u8>> {
+  var found = List<List<u8>>()
+  for word in feed.replace("=", " = ").split_in(ascii_set(" \t\r\n")) {
+    has_call_sign = ["MMR", "LAO", "THA", "KHM", "VNM"].any(call_sign => word.ends_with(call_sign))
+    at = if has_call_sign { word.size - 3 } else { 0 }
+    for piece in [word[..at], word[at..]] {
+      if not piece.is_empty() { found.push(piece) }
+    }
+  }
+
+  found
+}
+
 // Puts a heading and a closing around a body, as a station would. It's sent in January 2027.
 pub fn telegram(station: Int, body: Str, day: Int = 7, hour: Int = 7) -> Text {
   call_sign = ["MMR", "LAO", "THA", "KHM", "VNM"][station / 10_000 - 4]

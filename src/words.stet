@@ -2,6 +2,7 @@
 //
 // The feed arrives in chunks that may end anywhere, even inside a word. Only the start of a word is
 // kept, so a line that sends noise for hours takes no memory.
+import ./dialects { Dialect }
 
 pub type Digit = Int where 0 <= it <= 9
 
@@ -15,6 +16,7 @@ pub const missing_field = 9999
 
 pub const group_size = 5
 pub const max_kept_bytes = 16
+const call_sign_size = 3
 const end_sign = '='
 
 pub fn first_digit(group: Group) -> Digit { group / 10_000 }
@@ -32,7 +34,10 @@ pub fn Word.bytes(self) -> [u8] { @start[..min(@size, max_kept_bytes)] }
 
 pub fn Word.is_end_sign(self) -> Bool { @size == 1 and @start[0] == end_sign }
 
-pub type Splitter { word: Word }  // This is the word that's being gathered, which may be empty.
+pub type Splitter {
+  word: Word,  // This is the word that's being gathered, which may be empty.
+  tail: [u8; call_sign_size] = [0; call_sign_size],  // These are the last bytes that were gathered.
+}
 
 pub fn Splitter.new() -> Splitter { Splitter { word: Word { line: 1 } } }
 
@@ -73,6 +78,18 @@ pub fn Splitter.split(edit self, chunk: [u8], visit: fn(Word)) {
 
 // Calls `visit` with the word that's being gathered, if there is one. Call it when the feed ends.
 pub fn Splitter.finish(edit self, visit: fn(Word)) {
+  // A call sign needs no space before it. Otherwise one stray byte, or a group that was cut off,
+  // would cost the whole of the next telegram.
+  if @word.size > call_sign_size and Dialect.with_call_sign(@tail) is some(dialect) {
+    @word.size -= call_sign_size
+    @hand_over(visit)
+    for byte in dialect.call_sign.bytes { @gather(byte) }
+  }
+
+  @hand_over(visit)
+}
+
+fn Splitter.hand_over(edit self, visit: fn(Word)) {
   if @word.size == 0 { return }
   @word.group = read_group(@word.bytes())
   visit(@word)
@@ -82,6 +99,7 @@ pub fn Splitter.finish(edit self, visit: fn(Word)) {
 fn Splitter.gather(edit self, byte: u8) {
   if @word.size < max_kept_bytes { @word.start[@word.size] = byte }
   @word.size += 1
+  @tail = [@tail[1], @tail[2], byte]
 }
 
 fn ends_word(byte: u8) -> Bool { byte is ' ' | '\n' | '\r' | '\t' | '=' }

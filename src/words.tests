@@ -1,3 +1,5 @@
+import ./samples
+
 // A word's line, its start and its number.
 data Seen { line: Int, bytes: List<u8>, group: Int? }
 
@@ -17,8 +19,7 @@ fn groups_in(feed: Str) -> List<Int?> { split_in_chunks(feed, 1000).map(word => 
 fn plain_split(feed: [u8]) -> List<Seen> {
   var found = List<Seen>()
   for index, line in feed.split('\n').list() {
-    for word in line.replace("=", " = ").split_in(ascii_set(" \t\r")) {
-      if word.is_empty() { continue }
+    for word in samples.words_of(line) {
       digits = if word[1..] == "////".bytes { concat([word[..1], "9999"]) } else { copy word }
       group = if word.size == 5 { digits.parse_digits(10) } else { none }
       found.push(Seen { line: index + 1, bytes: word.first_items(16), group })
@@ -37,6 +38,12 @@ test "an end sign is a word at once, even with no space around it" {
   var splitter = Splitter.new(), signs = List<Bool>()
   splitter.split("10845=", word => signs.push(word.is_end_sign()))
   expect signs == [false, true]
+}
+
+test "a call sign needs no space before it, but it has to end its word" {
+  expect split_in_chunks("61688LAO KHMMR #KHMMMR THAI {"#".repeat(20)}VNM", each(1, 1000))
+      .map(word => word.bytes.utf8_lossy())
+    == ["61688", "LAO", "KH", "MMR", "#KHM", "MMR", "THAI", "#".repeat(16), "VNM"]
 }
 
 test "any byte in any place of a group is read as the plain version reads it" {
