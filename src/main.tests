@@ -92,6 +92,18 @@ test "however the feed is cut into reads, all that's found is written once" with
   })
 }
 
+test "a telegram that's waiting for its end sign is written when the reader is stopped"
+    with scenarios {
+  with_tool(() => {
+    process = start_command("--stations stations")
+    process.type_text(good.replace("=", "\n"))
+    scenarios.wait(1h)
+    process.signal(:term)
+    expect process.wait_for_exit(1s) == 143
+    expect process.stdout() == report.readings_header + good_rows
+  })
+}
+
 fn refusal(message: Str) -> CommandResult {
   CommandResult { exit_code: 2, stderr: "gauges: {message}\n" }
 }
