@@ -4,7 +4,7 @@ import server/scenarios {
 }
 import system { FakeDisk, FakeEnv, FakeLog, FakeStdout, Stdin, Stdout }
 import tasks
-import unix { Stderr }
+import unix { SignalKind, Stderr }
 import ./samples { telegram }
 
 const good = "LAO 01027 51201 07072 10845 33120 51201 07072 61538="
@@ -67,15 +67,20 @@ test "a telegram's readings are written as soon as it ends" with scenarios {
   })
 }
 
+// The readings and the doubts that a feed should give, each with its header.
+fn output_for(feed: [u8]) -> (List<u8>, List<u8>) {
+  found = samples.decode(feed)
+  var readings = copy report.readings_header.bytes, doubts = copy report.doubts_header.bytes
+  report.add_readings(edit readings, found.readings)
+  report.add_doubts(edit doubts, found.doubts)
+  (readings, doubts)
+}
+
 test "however the feed is cut into reads, all that's found is written once" with scenarios {
   with_tool(() => {
     // This ends in a word, in a telegram that has no end sign.
     feed = concat([example_feed, "noise ", example_feed, good[..good.size - 1]])
-    found = samples.decode(feed)
-    var readings = copy report.readings_header.bytes, doubts = copy report.doubts_header.bytes
-    report.add_readings(edit readings, found.readings)
-    report.add_doubts(edit doubts, found.doubts)
-
+    (readings, doubts) = output_for(feed)
     has_file = each(false, true)
     process = start_command(
       if has_file { "--stations stations --doubts doubts" } else { "--stations stations" }
@@ -101,6 +106,29 @@ test "a telegram that's waiting for its end sign is written when the reader is s
     process.signal(:term)
     expect process.wait_for_exit(1s) == 143
     expect process.stdout() == report.readings_header + good_rows
+  })
+}
+
+test "wherever a signal stops the reader, it writes all that it would if the feed ended"
+    with scenarios {
+  signal: SignalKind = each(:int, :term, :hup)
+  has_file = each(false, true)
+  with_tool(() => {
+    for size in 0..=good.size {
+      feed = "noise " + good[..size]
+      write_file("doubts", "")
+      process = start_command(
+        if has_file { "--stations stations --doubts doubts" } else { "--stations stations" }
+      )
+      process.type_text(feed)
+      scenarios.wait(1s)
+      process.signal(signal)
+      expect process.wait_for_exit(1s) == Int(signal.exit_code())
+
+      (readings, doubts) = output_for(feed)
+      expect process.stdout_bytes() == readings
+      expect (if has_file { read_file("doubts") } else { process.stderr() }) == doubts.utf8_lossy()
+    }
   })
 }
 
