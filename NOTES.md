@@ -11,8 +11,6 @@ owner's to overrule.
 - **Should a damaged telegram be read at all?** It is, since the spec asks the reader to find its
   place again. But its sum can't be checked, so a digit that has also turned into another digit
   would go unseen. Its readings are marked, so that a user can leave them out.
-- **Should a signal make the reader write the telegram that's open?** It doesn't. Ctrl-C or SIGTERM
-  ends it at once, and that telegram's words aren't listed. Closing the feed loses nothing.
 
 ## Rules that must always hold
 1. A garbled or dropped group never puts another value under the wrong measurement.
@@ -33,7 +31,9 @@ owner's to overrule.
 - Only a level that the dialect could send in full, from 0000 to 9998, counts as one that fits.
 - A year is 2000 plus its three digits, less 543 in Thailand.
 - A telegram that has lost its end sign is read at the next call sign, or when the feed ends or
-  can't be read any further.
+  can't be read any further, or the reader is stopped by a signal.
+- After a signal, the reader has five seconds to write what it holds. It then ends even if nobody
+  has taken that output.
 - A telegram that's sent twice is written twice. One that leaves no trace isn't noticed.
 - Spaces, tabs and line breaks all separate words. Call signs are in capitals. One needs no
   space before it, but it does after it.

@@ -23,7 +23,8 @@ Doubts go to standard error, or are added to the file that `--doubts` names:
 
 The stations file is a CSV with the columns `station` and `allowed_change_cm_per_day`. The exit code
 is 0 if nothing was doubtful, 1 if something was, 2 for a wrong option or input that can't be read,
-and 3 if output was lost.
+and 3 if output was lost. At Ctrl-C, SIGTERM or SIGHUP, it writes all that it has read, as if the
+feed had ended there, and then ends by that signal.
 
 ## A telegram
 
@@ -109,7 +110,8 @@ be checked.
   and factors, and its way of reading a heading's time. Tests say that those are right.
 - **Reading the stations file,** though it's proved that each station starts with no last level.
 - **Writing.** Each reading and doubt gets one row, however the feed is cut into reads, and even if
-  it then fails. Just the helper that writes a value is proved to write nothing for a missing one.
+  it then fails or a signal comes. Just the helper that writes a value is proved to write nothing
+  for a missing one.
 - **Memory.** The splitter and the decoder allocate nothing but their findings, and the whole
   program gets through 10 MB of telegrams, damage or noise with a limit of 1 MB.
 - **A damaged body keeps all that it can.** A group is left unplaced only if its kind really is

@@ -7,12 +7,17 @@ must only panic explicitly
 
 import cli
 import io
+import sockets { Signals }
 import system { Stdin }
+import tasks
 import ./decoder { Decoder }
 import ./findings { Findings }
 import ./report
 import ./stations
 import ./words { Splitter }
+
+// If nobody takes the last of the output this long after a signal, the program ends anyway.
+const time_to_stop = 5s
 
 // Decodes river gauge telegrams from FEED or standard input, and prints the readings as CSV.
 data Options {
@@ -58,8 +63,12 @@ fn Output.start(self) {
   io.write_stdout(report.readings_header) catch e { fail Failure.lost_output("{e}") }
 }
 
-// Writes what has been found, and empties it.
+// Writes what has been found, and empties it. A signal doesn't interrupt this.
 fn Output.write(edit self, edit found: Findings) {
+  tasks.uncanceled(forever, () => @write_findings(edit found))
+}
+
+fn Output.write_findings(edit self, edit found: Findings) {
   if not found.readings.is_empty() {
     @buffer.clear()
     report.add_readings(edit @buffer, found.readings)
@@ -87,20 +96,14 @@ fn Output.write_doubts(self) {
   }
 }
 
-// Returns whether there were any doubts.
-fn run(options: Options) -> Bool {
-  var feed_decoder = Decoder.new(read_stations(options.stations))
-  check_doubts_file(options)
-  var feed = io.reader_or_stdin(options.feed?.path()) catch e { fail Failure.bad_input("{e}") }
-  var output = Output { doubts_file: options.doubts?.path() }
-  output.start()
+// Reads until the feed ends or fails, or this is canceled, and writes all that has arrived by then.
+fn read_feed(edit feed: io.Reader, edit feed_decoder: Decoder, edit output: Output) {
+  var splitter = Splitter.new(), found = Findings {}, read_error: Text? = none
 
   // Everything is written before each wait for more, since the feed may be quiet for hours.
-  var splitter = Splitter.new(), found = Findings {}, read_error: Text? = none
-  loop {
-    // The telegram that's open has to be written even if the feed fails.
+  while tasks.yield_now() {
     size = feed.fill(1) catch e {
-      read_error = "{e}"
+      if e.reason != :canceled { read_error = "{e}" }
       break
     }
 
@@ -114,6 +117,21 @@ fn run(options: Options) -> Bool {
   feed_decoder.finish(edit found)
   output.write(edit found)
   if read_error is some(message) { fail Failure.bad_input(message) }
+}
+
+// Returns whether there were any doubts.
+fn run(options: Options) -> Bool {
+  var feed_decoder = Decoder.new(read_stations(options.stations))
+  check_doubts_file(options)
+  var feed = io.reader_or_stdin(options.feed?.path()) catch e { fail Failure.bad_input("{e}") }
+  var output = Output { doubts_file: options.doubts?.path() }
+  output.start()
+
+  (_, received) = sockets.until_signal([:int, :term, :hup], time_to_stop, () => {
+    read_feed(edit feed, edit feed_decoder, edit output)
+  })
+
+  if received is some(signal) { Signals.exit_with_signal(signal) }
   output.has_doubts
 }
 

@@ -2,6 +2,7 @@
 import server/scenarios {
   CommandResult, becomes_true, read_file, run_command, start_command, write_file,
 }
+import sockets { FakeSignals }
 import system { FakeDisk, FakeEnv, FakeLog, FakeStdout, Stdin, Stdout }
 import tasks
 import unix { SignalKind, Stderr }
@@ -245,6 +246,7 @@ test "what arrived before the feed failed is still written"
         hangs_up: true,
       },
       Stdout, Console = FakeStdout.new(),
+      Signals = FakeSignals.new(),
       Log = FakeLog {} {
   expect main() == 2
   expect Stdout.out == (report.readings_header + good_rows).bytes
@@ -276,6 +278,7 @@ fn run_in_little_memory(text: Str) -> u8 {
       Stdin = Line { text: piece.bytes, repeats: 5000 },
       Stdout = NoStdout {},
       Stderr = NoStderr {},
+      Signals = FakeSignals.new(),
       Log = FakeLog {} {
     tasks.isolated(limits: tasks.Limits { memory: 1 << 20 }, () => main())
   }

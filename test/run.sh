@@ -53,5 +53,21 @@ if [ -w /dev/full ]; then
   expect_exit 3 sh -c '"$PROGRAM" --stations stations damaged 2> /dev/full'
 fi
 
+# A signal doesn't lose the telegram that's open, though a named pipe still has its writer.
+mkfifo line
+rm err
+exec 3<> line
+"$PROGRAM" --stations stations line > out 2> err 3>&- &
+reader=$!
+echo "noise $(tr -d = < feed)" >&3
+tries=0
+until grep -qs noise err || [ $((tries += 1)) -gt 300 ]; do sleep 0.1; done
+kill "$reader"
+code=0
+wait "$reader" || code=$?
+exec 3>&-
+[ "$code" = 143 ] || { echo "expected exit code 143, but got $code: $(cat err)"; exit 1; }
+expect_text out '51201,2027-01-07T00:00:00Z,level,8.450,m,observed,yes'
+
 expect_exit 0 "$PROGRAM" --help
 expect_text out usage
