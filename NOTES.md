@@ -9,8 +9,17 @@ owner's to overrule.
 - **Should the last levels outlive a run?** They don't. After a restart, a station's shortened
   levels are doubtful until it sends one in full.
 - **Should a damaged telegram be read at all?** It is, since the spec asks the reader to find its
-  place again. But its sum can't be checked, so a digit that has also turned into another digit
-  would go unseen. Its readings are marked, so that a user can leave them out.
+  place again. But its sum can't be checked, so a changed digit or an added word would go unseen,
+  and can break rule 1. One burst of noise is enough: if Cambodia's `00995 30250 30310` arrives as
+  `0099? 20250 30310`, the water's temperature is written as a discharge, and the air's as the
+  water's. Such readings are marked, so that a user can leave them out. The other choice is to list
+  every damaged telegram as doubtful, and lose its good readings too.
+- **Should a late or repeated telegram replace a newer level?** It does, since otherwise one
+  telegram with a wrong year would hold a station's record for good. That goes wrong if the river
+  has moved more than its allowed change in between. A Thai station that's allowed 40 cm a day sends
+  9.00 m, and 10.00 m the next day. If the first telegram is then repeated, a short 10.02 m is
+  restored as 9.02 m, and marked as checked. The other choice is to keep the level with the latest
+  time, and refuse telegrams that are dated in the future, which needs a clock that can be trusted.
 
 ## Rules that must always hold
 1. A garbled or dropped group never puts another value under the wrong measurement.
@@ -41,5 +50,7 @@ owner's to overrule.
   holds no place, so doubts aren't always in the feed's order.
 - A doubt shows a word's first 16 bytes, with `?` for anything but a letter, a digit, `/` or `=`. It
   names a station only if both ends of the telegram did. A dropped group has its call sign's line.
+- Only a line feed counts as a new line in a doubt's line number.
+- A feed that's a file is read as far as it went when it was opened. To follow one, pipe it in.
 - A station can be listed only once, with an allowed change from 0 to 99,999.
 - `--doubts` takes a file, and not a named pipe, the feed or the stations file.

@@ -39,7 +39,9 @@ feed had ended there, and then ends by that signal.
   reading that wasn't taken, and counts as 9999 in the sum.
 
 A body has two sections. Any group can be left out, but the rest keep this order, and the second
-section needs its sign before it. A level is sent in full or short, and not both.
+section needs its sign before it. A level is sent in full or short, and not both. A sign that changes
+a discharge comes right before it. In Cambodia, a second `3` or `0` needs the first, if only as
+`3////` or `0////`, or it's read as the first.
 
 | Call sign, first digit | First section | Sign | Second section |
 |-|-|-|-|
@@ -84,8 +86,8 @@ src/rules/decoder.stet states most of them.
 - **Missing readings.** A reading is missing just when its field is 9999.
 - **Short levels.** A restored level is the only one that has its digits and lies within the allowed
   change of its own station's last level. In an undamaged body, it's restored whenever there's one.
-- **The last level.** It becomes each level that's written for its station, checked or not, and is
-  forgotten when no level fits. Nothing else changes it.
+- **The last level.** It becomes each level that's written for its station, checked or not, even
+  from a late or repeated telegram. It's forgotten when no level fits. Nothing else changes it.
 - **Nothing is lost.** Each word begins a telegram, joins it, ends it or is listed. Then either all
   of that telegram's words are listed, or each word of its body is a sign, or has one reading or one
   doubt. Each dropped group of a telegram that's read is listed too.
@@ -120,9 +122,10 @@ be checked.
 The tests also send every body of every dialect, turn each of its words into some 40 other things,
 and cut every run of bytes out of a sample of feeds. No false reading may come out. With the changed
 words, and with each cut of a full telegram, every value has to be a reading or a doubt. A plain
-model follows the stations' last levels. A script sends 300,000 telegrams from 50,000 stations
-through the built program, with a tenth of them damaged.
+model follows the stations' last levels, and no checked reading may change if the damaged telegrams
+are taken away. A script sends 300,000 telegrams from 50,000 stations through the built program,
+with a tenth of them damaged.
 
 The built program's speed and memory were measured by hand. Twelve million such telegrams (880 MB)
-take 5 to 8 seconds on one core, or 10 to 13 with `--doubts`, which syncs its file as it goes.
+take 5 to 8 seconds on one core, or 13 to 18 with `--doubts`, which syncs its file as it goes.
 Memory stays under 15 MB, even when the feed is hundreds of megabytes of noise.
