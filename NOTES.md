@@ -11,9 +11,9 @@ owner's to overrule.
 - **Should a damaged telegram be read at all?** It is, since the spec asks the reader to find its
   place again. But its sum can't be checked, so a changed digit or an added word would go unseen,
   and can break rule 1. One burst of noise is enough: if Cambodia's `00995 30250 30310` arrives as
-  `0099? 20250 30310`, the water's temperature is written as a discharge, and the air's as the
-  water's. Such readings are marked, so that a user can leave them out. The other choice is to list
-  every damaged telegram as doubtful, and lose its good readings too.
+  `0099? 20250 30310`, the air's temperature is written as the water's. Such readings are marked, so
+  that a user can leave them out. The other choice is to list every damaged telegram as doubtful,
+  and lose its good readings too.
 - **Should a late or repeated telegram replace a newer level?** It does, since otherwise one
   telegram with a wrong year would hold a station's record for good. That goes wrong if the river
   has moved more than its allowed change in between. A Thai station that's allowed 40 cm a day sends
