@@ -210,6 +210,34 @@ test "README.md's example" with scenarios {
   })
 }
 
+// Runs a feed from a Lao station that's allowed 150 cm a day, and a Thai one that's allowed 40.
+fn expect_levels(feed: Str, readings: Str, doubts: Str = "") {
+  with_tool(() => {
+    write_file("stations", "station,allowed_change_cm_per_day\n51201,150\n61301,40\n")
+    expect run_command("--stations stations", input: feed) == CommandResult {
+      exit_code: if doubts.is_empty() { 0 } else { 1 },
+      stdout: "{report.readings_header}{readings}\n",
+      stderr: if doubts.is_empty() { "" } else { "{report.doubts_header}{doubts}\n" },
+    }
+  })
+}
+
+test "a repeated telegram doesn't hide a flood" with scenarios {
+  feed = """
+    THA 01570 61301 07072 55555 10900 61301 07072 04771=
+    THA 01570 61301 08072 55555 11000 61301 08072 06871=
+    THA 01570 61301 07072 55555 10900 61301 07072 04771=
+    THA 01570 61301 08192 55555 20002 61301 08192 16113=
+    """
+  readings = """
+    61301,2027-01-07T00:00:00Z,level,9.000,m,observed,yes
+    61301,2027-01-08T00:00:00Z,level,10.000,m,observed,yes
+    61301,2027-01-07T00:00:00Z,level,9.000,m,observed,yes
+    61301,2027-01-08T12:00:00Z,level,10.020,m,restored,yes
+    """
+  expect_levels(feed, readings)
+}
+
 // A line that delivers its text so many times, and then closes or hangs up.
 shared type Line { text: List<u8>, repeats: Int = 1, hangs_up: Bool = false, at: Size = 0 }
 
