@@ -23,6 +23,12 @@ pub type Gauge {
   daily_change: DailyChange,
   pub readonly last: Sighting? = none,
 }
+  // The last level never goes back in time, unless it's by more than a week.
+  claim every method {
+    if old @last is some(before) and @last is some(now) {
+      now.time >= before.time or before.time - now.time > 24h * 7
+    }
+  }
 
 pub fn Gauge.new(dialect: Dialect, daily_change: DailyChange) -> Gauge {
   Gauge { dialect, daily_change }

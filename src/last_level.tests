@@ -1,5 +1,5 @@
 // Follows each station's last level through a feed, beside a plain model of NOTES.md's rules.
-import ./findings { Reason, Value }
+import ./findings { Reading, Reason, Value }
 import ./samples { decode, telegram }
 import ./stations { Station }
 import ./units
@@ -18,9 +18,19 @@ table Sender | station: Station | opening: Str | full: Int | short: Int | modulu
 type Form = full | short | too_long | missing_full | missing_short
 type Damage = undamaged | garbled_sum | garbled_level | wrong_sum
 type Day = Int where 1 <= it <= 31
+type Hour = Int where 6 <= it <= 8
 type Level = Int where 1900 <= it <= 2100  // These are close enough that one often fits.
 
-data Report { sender: Sender, day: Day, level: Level, form: Form, damage: Damage = :undamaged }
+data Report {
+  sender: Sender,
+  day: Day,
+  hour: Hour = 7,
+  level: Level,
+  form: Form,
+  damage: Damage = :undamaged,
+}
+
+fn Report.hours(self) -> Int { @day * 24 + @hour }
 
 fn Report.text(self) -> Text {
   group = match @form {
@@ -31,7 +41,7 @@ fn Report.text(self) -> Text {
     :missing_short => "{@sender.short}////"
   }
 
-  sent = telegram(@sender.station, @sender.opening + group, day: @day)
+  sent = telegram(@sender.station, @sender.opening + group, day: @day, hour: @hour)
   sum_at = sent.size - "00000 =\n".size
   level_at = sum_at - "00000 00000 00000 ".size
   match @damage {
@@ -43,9 +53,10 @@ fn Report.text(self) -> Text {
   }
 }
 
-// Each Bool says whether a level is checked.
+// Times are in hours, and each Bool says whether a level is checked.
 data Model {
-  last: Map<Station, (Int, Day, Bool)> = Map(),
+  times: Map<Station, Int> = Map(),
+  last: Map<Station, (Int, Bool)> = Map(),
   values: List<(Station, Value, Bool)> = [],
   refusals: List<(Station?, Reason)> = [],
 }
@@ -59,18 +70,18 @@ fn Model.read(edit self, report: Report) {
     :missing_full | :missing_short => @values.push((station, :missing, is_whole))
     :too_long => @refusals.push((station, :too_many_digits))
     :full => {
-      @last[station] = (report.level, report.day, is_whole)
+      @keep(report, (report.level, is_whole))
       @values.push((station, :observed(unit.convert(report.level)), is_whole))
     }
     :short => match @levels_that_fit(report) {
       none => @refusals.push((station, :no_last_level))
       some([]) => {
-        _ = @last.swap_remove(station)
+        @keep(report, none)
         @refusals.push((station, :no_level_fits))
       }
       some([level]) => {
-        is_checked = is_whole and @last.get(station) is some((_, _, true))
-        @last[station] = (level, report.day, is_checked)
+        is_checked = is_whole and @last.get(station) is some((_, true))
+        @keep(report, (level, is_checked))
         @values.push((station, :restored(unit.convert(level)), is_checked))
       }
       else => @refusals.push((station, :several_levels_fit))
@@ -78,10 +89,18 @@ fn Model.read(edit self, report: Report) {
   }
 }
 
+fn Model.keep(edit self, report: Report, level: (Int, Bool)?) {
+  station = report.sender.station
+  if @times.get(station) is some(time) and time - report.hours() is 1..=168 { return }
+  @times[station] = report.hours()
+  if level is some(kept) { @last[station] = kept } else { _ = @last.swap_remove(station) }
+}
+
 fn Model.levels_that_fit(self, report: Report) -> List<Int>? {
   sender = report.sender
-  (last, day, _) = try @last.get(sender.station)
-  centimeters = (if sender.modulus == 100 { 30 } else { 50 }) * max((report.day - day).abs(), 1)
+  (last, _) = try @last.get(sender.station)
+  days = ((report.hours() - try @times.get(sender.station)).abs() + 23) / 24
+  centimeters = (if sender.modulus == 100 { 30 } else { 50 }) * max(days, 1)
   var levels = List<Int>()
   for level in report.level % sender.modulus..9999 by sender.modulus {
     if (level - last).abs() * sender.step <= centimeters * 10_000 { levels.push(level) }
@@ -139,6 +158,45 @@ test "any reports from any stations are read as the model reads them" (reports: 
   firsts = Sender.all.map(sender => Report { sender, day: 1, level: 2000, form: :full })
   expect agrees_with_model(reports)
   expect agrees_with_model(firsts + reports)
+}
+
+test "one station's reports, in any order, are read as the model reads them" (
+  sender: Sender,
+  reports: List<Report>,
+) {
+  expect agrees_with_model(reports.map(report => Report { ..report, sender }))
+
+  // These are the likeliest to be just inside or just outside a week of each other.
+  weekly = reports.map(report => Report { ..report, sender, day: report.day % 3 * 7 + 1 })
+  expect agrees_with_model(weekly)
+}
+
+// The readings and the doubts that `later` adds to those of `earlier`.
+fn found_after(earlier: [Report], later: [Report]) -> (List<Reading>, List<Reason>) {
+  feed = earlier.map(report => report.text()).join("")
+  before = decode(feed)
+  found = decode(feed + later.map(report => report.text()).join(""))
+  reasons = found.doubts[before.doubts.size..].map(doubt => doubt.reason)
+  (found.readings[before.readings.size..], reasons)
+}
+
+test "a late level never changes how another is restored, doubted or marked" (
+  newest: Report,
+  late: Report,
+  later: List<Report>,
+) {
+  // Whether the second of these is kept, doubted or fits no level, the station's time is theirs.
+  sender = newest.sender
+  first = Report { sender, day: 15, level: 2000, form: :full }
+  earlier = [first, Report { ..newest, day: 15, hour: 7 }]
+  next = Report { sender, day: 16, level: 2010, form: :short }
+  others = [next] + later.map(report => Report { ..report, sender })
+  expected = found_after(earlier, others)
+
+  // These are 1, 24, 96 and 168 hours late.
+  for (day, hour) in [(15, 6), (14, 7), (11, 7), (8, 7)] {
+    expect found_after(earlier + [Report { ..late, sender, day, hour }], others) == expected
+  }
 }
 
 // Whatever the unchecked telegrams hold, true or false, each reading that's marked as checked would
