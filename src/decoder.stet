@@ -143,7 +143,7 @@ fn Telegram.read_body(
   spec record = old station_gauge
   claim adds_to(found, old found)
   claim @accounts_for(@body().size, record, added(found, old found))
-  claim is_updated(station_gauge, record, added(found, old found))
+  claim @updates(station_gauge, record, added(found, old found))
 
   for at, word in @words[heading_size..@size - closing_size] {
     // The claims hold of the words so far, and only a level among them can have changed the record.

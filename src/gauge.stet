@@ -18,15 +18,22 @@ pub type Refusal = too_many_digits | no_last_level | no_level_fits | several_lev
 // A level is checked if its telegram was, and so was any level that it was restored from.
 pub data Sighting { level: Level, time: Moment, is_checked: Bool }
 
+// A level that's forgotten leaves the time of the short level that didn't fit.
+pub type LastLevel = never_had | known(Sighting) | forgotten(Moment)
+
+// A level that's further back than this isn't late. Without a limit, one telegram with a wrong
+// month or year would hold a station's record for good.
+const max_lateness = 168h
+
 pub type Gauge {
   pub readonly dialect: Dialect,
   daily_change: DailyChange,
-  pub readonly last: Sighting? = none,
+  pub readonly last: LastLevel = :never_had,
 }
-  // The last level never goes back in time, unless it's by more than a week.
+  // A station's time is never lost, and never goes back unless it's by more than a week.
   claim every method {
-    if old @last is some(before) and @last is some(now) {
-      now.time >= before.time or before.time - now.time > 24h * 7
+    if (old self).time() is some(before) {
+      @time() is some(now) and (now >= before or before - now > 24h * 7)
     }
   }
 
@@ -40,16 +47,24 @@ table short_level_modulus(dialect: Dialect) -> Int {
   :myanmar or :laos or :cambodia => 1000
 }
 
-// The level that arrived last counts, whatever its time. If the latest time counted, one telegram
-// with a wrong year would hold a station's record for good.
-pub fn Gauge.remember(edit self, sighting: Sighting) {
-  claim self == (old self).with_last(sighting)
+// A level that's late is still read, but it changes nothing in the record.
+pub fn Gauge.is_late(self, time: Moment) -> Bool {
+  claim result == (@time() is some(own) and time < own and own - time <= 24h * 7)
 
-  @last = sighting
+  match @last {
+    :never_had => false
+    :known(Sighting { time: own, .. }) | :forgotten(own) => 0h < own - time <= max_lateness
+  }
 }
 
-// Returns the level that ends in these digits, which then becomes the last level. `is_checked` is
-// about the digits' own telegram.
+pub fn Gauge.remember(edit self, sighting: Sighting) {
+  claim self == (old self).after_level(sighting.time, :known(sighting))
+
+  if not @is_late(sighting.time) { @last = :known(sighting) }
+}
+
+// Returns the level that ends in these digits, which then becomes the last level unless it's late.
+// `is_checked` is about the digits' own telegram.
 pub fn Gauge.restore(edit self, digits: Field, time: Moment, is_checked: Bool) -> Sighting
     fails Refusal {
   // It succeeds just when exactly one level fits, and returns that one.
@@ -76,21 +91,21 @@ pub fn Gauge.restore(edit self, digits: Field, time: Moment, is_checked: Bool) -
     }
   }
 
-  // The last level is forgotten just when it has ruled out every level. A refused level is never
-  // used to restore another.
+  // The last level is forgotten just when it has ruled out every level for digits that aren't
+  // late. A refused level is never used to restore another.
   claim (fails :too_many_digits) == (digits >= short_level_modulus(@dialect))
-  claim (fails :no_last_level) == (old @last is none and not fails :too_many_digits)
+  claim (fails :no_last_level) == (old @last is not :known(_) and not fails :too_many_digits)
   claim if succeeds {
-    self == (old self).with_last(result)
+    self == (old self).after_level(time, :known(result))
   } else if fails :no_level_fits {
-    self == (old self).with_last(none)
+    self == (old self).after_level(time, :forgotten(time))
   } else {
     self == old self
   }
 
   modulus = short_level_modulus(@dialect)
   if digits >= modulus { fail :too_many_digits }
-  last = @last else fail :no_last_level
+  :known(last) = @last else fail :no_last_level
 
   change = @allowed_change(days_apart(last.time, time))
   lowest = max(last.level - change, 0)
@@ -99,7 +114,7 @@ pub fn Gauge.restore(edit self, digits: Field, time: Moment, is_checked: Bool) -
   if level > highest {
     // The river has moved further than it should. If the last level were kept, a wrong level would
     // come within reach as the days passed.
-    @last = none
+    if not @is_late(time) { @last = :forgotten(time) }
     fail :no_level_fits
   }
 
@@ -127,9 +142,21 @@ fn days_apart(a: Moment, b: Moment) -> Days {
   max((a - b).ms().abs().ceil_div(24h.ms()), 1)
 }
 
-pub spec fn Gauge.with_last(self, last: Sighting?) -> Gauge { Gauge { ..self, last } }
+// The station's time.
+spec fn Gauge.time(self) -> Moment? {
+  match @last {
+    :never_had => none
+    :known(sighting) => sighting.time
+    :forgotten(time) => time
+  }
+}
 
-pub spec fn Gauge.has_checked_level(self) -> Bool { @last is some(last) and last.is_checked }
+// The record after a level of this time, which leaves `last` in it unless it's late.
+pub spec fn Gauge.after_level(self, time: Moment, last: LastLevel) -> Gauge {
+  if @is_late(time) { self } else { Gauge { ..self, last } }
+}
+
+pub spec fn Gauge.has_checked_level(self) -> Bool { @last is :known(last) and last.is_checked }
 
 pub spec fn Gauge.is_only_fit(self, level: Level, digits: Int, time: Moment) -> Bool {
   @fits(level, digits, time)
@@ -139,7 +166,7 @@ pub spec fn Gauge.is_only_fit(self, level: Level, digits: Int, time: Moment) -> 
 // Whether this is a level that ends in these digits, and lies within the allowed change of the
 // last.
 pub spec fn Gauge.fits(self, level: Int, digits: Int, time: Moment) -> Bool {
-  last = @last else return false
+  :known(last) = @last else return false
   micrometers = (level - last.level).abs() * if @dialect == :myanmar { 3048 } else { 10_000 }
   modulus = if @dialect is :thailand | :vietnam { 100 } else { 1000 }
   0 <= level < missing_field

@@ -199,20 +199,60 @@ test "a late level never changes how another is restored, doubted or marked" (
   }
 }
 
+fn readings_of(reports: [Report]) -> List<Reading> {
+  decode(reports.map(report => report.text()).join("")).readings
+}
+
 // Whatever the unchecked telegrams hold, true or false, each reading that's marked as checked would
 // have been the same without them.
 fn needs_no_unchecked_telegram(reports: [Report]) -> Bool {
   whole = reports.filter(report => report.damage == :undamaged)
-  without = decode(whole.map(report => report.text()).join("")).readings
-  found = decode(reports.map(report => report.text()).join("")).readings
-  found.all(reading => not reading.is_checked or without.has(reading))
+  without = readings_of(whole)
+  readings_of(reports).all(reading => not reading.is_checked or without.has(reading))
+}
+
+// An unchecked telegram's time can decide whether a whole one is late. Even so, each reading that's
+// marked as checked is one that the whole telegrams give by themselves, from one of them onward.
+fn comes_from_whole_telegrams(reports: [Report]) -> Bool {
+  whole = reports.filter(report => report.damage == :undamaged)
+  var without = List<Reading>()
+  for start in 0..whole.size { without += readings_of(whole[start..]) }
+  readings_of(reports).all(reading => not reading.is_checked or without.has(reading))
+}
+
+// Puts the whole telegrams in order of time, and leaves the damaged ones where they are.
+fn with_whole_in_order(take reports: List<Report>) -> List<Report> {
+  whole = reports.filter(report => report.damage == :undamaged).sorted_by(report => report.hours())
+  var next = 0
+  for edit report in reports {
+    if report.damage != :undamaged { continue }
+    report = whole[next]
+    next += 1
+  }
+
+  reports
 }
 
 test "no checked reading rests on an unchecked telegram" (sender: Sender, reports: List<Report>) {
   first = Report { sender, day: 1, level: 2000, form: :full }
-  expect needs_no_unchecked_telegram([first] + reports)
+  expect comes_from_whole_telegrams([first] + reports)
+  expect needs_no_unchecked_telegram(with_whole_in_order([first] + reports))
 
   // One station's reports on one day are the likeliest to be restored from each other.
   close = reports.map(report => Report { ..report, sender, day: 1 })
-  expect needs_no_unchecked_telegram([first] + close)
+  expect comes_from_whole_telegrams([first] + close)
+  expect needs_no_unchecked_telegram([first] + close.map(report => Report { ..report, hour: 7 }))
+}
+
+test "an unchecked telegram's time can keep a whole one from being late" {
+  newest = Report { sender: :thailand, day: 9, level: 1900, form: :full }
+  damaged = Report { ..newest, day: 1, damage: :garbled_sum }
+  older = Report { ..newest, day: 8, level: 2010 }
+  short = Report { ..newest, form: :short }
+  expect readings_of([newest, older, short]).last()?.value == :restored(19_000)
+
+  feed = [newest, damaged, older, short]
+  expect readings_of(feed).last()
+    is some(Reading { value: :restored(20_000), is_checked: true, .. })
+  expect comes_from_whole_telegrams(feed)
 }

@@ -30,7 +30,7 @@ pub fn parse(text: Str) -> Gauges {
   // Each station begins with no last level, and its levels are restored by its own dialect.
   claim if succeeds {
     every station, record in result {
-      record.dialect == dialect_of(station) and record.last is none
+      record.dialect == dialect_of(station) and record.last == :never_had
     }
   }
 

@@ -94,20 +94,27 @@ spec fn Telegram.may_give(self, at: Int, given: Reading?, before: Gauge, now: Ga
   reading = given else return @is_sign(at) and now == before
   @gives(at, reading, before)
     and if has_level(reading) {
-      @is_level(at) and remembers(now, before, reading)
+      @is_level(at)
+        and if before.is_late(reading.time) {
+          now == before
+        } else {
+          remembers(now, before, reading)
+        }
     } else {
       now == before
     }
 }
 
 spec fn Telegram.may_refuse(self, at: Int, reason: Reason, before: Gauge, now: Gauge) -> Bool {
+  time = envelope.time_in(@dialect, @groups()) else return false
   @may_doubt(at, reason, before)
-    and now == if reason == :no_level_fits { before.with_last(none) } else { before }
+    and now
+      == if reason == :no_level_fits { before.after_level(time, :forgotten(time)) } else { before }
 }
 
 spec fn Telegram.is_read_up_to(self, at: Int, record: Gauge, now: Gauge, found: Added) -> Bool {
   @accounts_for(at, record, found)
-    and is_updated(now, record, found)
+    and @updates(now, record, found)
     and (not changes_record(found) or any earlier in 0..at { @is_level(earlier) })
 }
 
@@ -166,7 +173,7 @@ proof fn is_read(telegram: Telegram, before: Gauges, now: Gauges, of_body: Added
     and before.get(station) is some(record)
     and now.get(station) is some(updated)
     and telegram.accounts_for(telegram.body().size, record, of_body)
-    and is_updated(updated, record, of_body)
+    and telegram.updates(updated, record, of_body)
     and every other: Station { other == station or now.get(other) == before.get(other) }
 
   spec doubts = of_body.doubts + telegram.other_doubts()

@@ -145,13 +145,17 @@ spec fn Telegram.accounts_for(self, count: Int, record: Gauge, found: Added) -> 
       and @accounts_for(at, record, Added { readings, doubts: doubts[..doubts.size - 1] }))
 }
 
-// The station's last level becomes the level that was written, checked or not. It's forgotten if no
-// level fitted, and nothing else changes the record.
-spec fn is_updated(now: Gauge, before: Gauge, found: Added) -> Bool {
-  if found.readings.any(reading => has_level(reading)) {
+// A late telegram leaves the station's record as it was. After any other, the last level is the
+// level that was written, checked or not, or is forgotten if no level fitted. Nothing else changes
+// the record.
+spec fn Telegram.updates(self, now: Gauge, before: Gauge, found: Added) -> Bool {
+  time = envelope.time_in(@dialect, @groups()) else return false
+  if before.is_late(time) {
+    now == before
+  } else if found.readings.any(reading => has_level(reading)) {
     every reading in found.readings { not has_level(reading) or remembers(now, before, reading) }
   } else if found.doubts.any(doubt => doubt.reason == :no_level_fits) {
-    now == before.with_last(none)
+    now == before.after_level(time, :forgotten(time))
   } else {
     now == before
   }
@@ -162,9 +166,9 @@ spec fn has_level(reading: Reading) -> Bool {
 }
 
 spec fn remembers(now: Gauge, before: Gauge, reading: Reading) -> Bool {
-  last = now.last else return false
+  :known(last) = now.last else return false
   number = units.usual_unit(stations.dialect_of(reading.station), :level).convert(last.level)
-  now == before.with_last(last)
+  now == before.after_level(reading.time, :known(last))
     and last.time == reading.time
     and last.is_checked == reading.is_checked
     and reading.value is :observed(written) | :restored(written)
@@ -187,7 +191,7 @@ spec fn Telegram.is_settled(self, before: Gauges, now: Gauges, found: Added) -> 
   if split < 0 or found.doubts[split..] != @other_doubts() { return false }
   of_body = Added { ..found, doubts: found.doubts[..split] }
   @accounts_for(@body().size, record, of_body)
-    and is_updated(updated, record, of_body)
+    and @updates(updated, record, of_body)
     and every other: Station { other == station or now.get(other) == before.get(other) }
 }
 
