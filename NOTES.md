@@ -14,29 +14,35 @@ owner's to overrule.
   `0099? 20250 30310`, the air's temperature is written as the water's. Such readings are marked, so
   that a user can leave them out. The other choice is to list every damaged telegram as doubtful,
   and lose its good readings too.
-- **Should a late or repeated telegram replace a newer level?** It does, since otherwise one
-  telegram with a wrong year would hold a station's record for good. That goes wrong if the river
-  has moved more than its allowed change in between. A Thai station that's allowed 40 cm a day sends
-  9.00 m, and 10.00 m the next day. If the first telegram is then repeated, a short 10.02 m is
-  restored as 9.02 m, and marked as checked. The other choice is to keep the level with the latest
-  time, and refuse telegrams that are dated in the future, which needs a clock that can be trusted.
+- **Should an unchecked level's time decide whether a whole telegram is late?** It does, since a
+  station's time is its last level's, checked or not. So a damaged telegram can change which whole
+  one a checked level is restored from, if the whole ones arrive out of order. A Thai station that's
+  allowed 30 cm a day sends 19.00 m on the 9th. Then come a damaged level that's dated the 1st, and
+  20.10 m from the 8th, which is no longer late. A short 19.00 m on the 9th is then restored as
+  20.00 m, and marked as checked. Rule 8 is taken to allow that, since only whole telegrams go into
+  the value. The other choice is to keep a second record for each station, from whole telegrams
+  alone, and mark a level as checked only if both agree. A late level could then change a mark,
+  against rule 9.
 
 ## Rules that must always hold
 1. A garbled or dropped group never puts another value under the wrong measurement.
 2. A garbled or dropped group never puts a value under the wrong station.
 3. A missing reading is never reported as zero, or as any other number.
-4. Omitted digits are restored only when exactly one level lies within the station's allowed change.
+4. Omitted digits are restored only when exactly one level lies within the station's allowed change
+   of its last level.
 5. No value that arrives is lost in silence: it becomes a reading, or it's listed as doubtful.
 6. Whatever the feed holds, the reader carries on, and reads the next whole telegram.
 7. However long the feed runs, the reader keeps only one telegram and one small record per station.
 8. A reading that's marked as checked never rests on a telegram whose sum couldn't be checked.
+9. A late level never changes how any other level is restored, doubted or marked.
 
 ## Other rules
 - The allowed change is the daily one times the days since the last level, before or after it. Part
   of a day counts as a whole one, and so does no time at all.
-- The last level is the one that was written last, whatever its time, and checked or not.
+- The last level is the one that was written last, checked or not, leaving out those that were late.
 - A full level is taken as it's sent, however far it is from the last.
-- When no level fits, the last level is forgotten until a full one arrives.
+- When no level fits a short one that isn't late, the last level is forgotten until a full one
+  arrives that isn't late. Short levels in between don't move the station's time.
 - Only a level that the dialect could send in full, from 0000 to 9998, counts as one that fits.
 - A year is 2000 plus its three digits, less 543 in Thailand.
 - A telegram that has lost its end sign is read at the next call sign, or when the feed ends or

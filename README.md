@@ -54,6 +54,27 @@ a discharge comes right before it. In Cambodia, a second `3` or `0` needs the fi
 Myanmar's clocks are at UTC+6:30, and the others' at UTC+7. Thailand's years are Buddhist, so 2027
 is `570`.
 
+## Late and repeated telegrams
+A short level is restored from its station's last level. A station's time is the time of that level,
+or if it was forgotten because no level fitted, of the short level that didn't fit. A station has no
+time until it has had a level.
+
+A level, full or short, is late if it's dated before its station's time, by 168 hours or less. It's
+written or doubted like any other, and a short one is restored from the last level with the days
+counted backward. But it changes nothing that's remembered, so it has no bearing on how any other
+level is restored, doubted or marked. A repeated telegram is still written twice.
+
+A second level for the same hour isn't late, and replaces the first. So does a full level that's
+dated more than 168 hours before the station's time, which keeps one telegram with a wrong month or
+year from holding a station's record for good. The computer's clock plays no part.
+
+The rule has limits:
+- A telegram that's more than 168 hours late still sets the level back.
+- One that's dated a few days ahead by mistake makes the true ones count as late until they catch up
+  with it.
+- An unchecked level sets its station's time too. So if whole telegrams arrive out of order, a
+  damaged one can decide which of them a checked level is restored from.
+
 ## Damage
 If part of a body is lost, the reader follows every way through the dialect's table that could have
 left what arrived, and keeps the values on which they all agree.
@@ -71,8 +92,8 @@ left what arrived, and keeps the values on which they all agree.
 Two faults in one telegram can hide each other. If a group is unreadable or dropped, the sum can't
 be checked, so a changed digit or an added word elsewhere may go unseen. Those readings have `no`
 under `checked`. So does a level that's restored from such a level, and each one after it until the
-station sends a full level in a whole telegram. The sum doesn't show two changes that cancel out, or
-two groups that change places.
+station sends a full level that isn't late, in a whole telegram. The sum doesn't show two changes
+that cancel out, or two groups that change places.
 
 ## What's proved
 These hold from the words of a feed to the readings and doubts that are handed over to be written.
@@ -86,8 +107,9 @@ src/rules/decoder.stet states most of them.
 - **Missing readings.** A reading is missing just when its field is 9999.
 - **Short levels.** A restored level is the only one that has its digits and lies within the allowed
   change of its own station's last level. In an undamaged body, it's restored whenever there's one.
-- **The last level.** It becomes each level that's written for its station, checked or not, even
-  from a late or repeated telegram. It's forgotten when no level fits. Nothing else changes it.
+- **The last level.** A late level leaves its station's record just as it was. Any other level
+  that's written becomes the last, checked or not. It's forgotten when no level fits a short one
+  that isn't late. Nothing else changes it. A station's time never goes back by 168 hours or less.
 - **Nothing is lost.** Each word begins a telegram, joins it, ends it or is listed. Then either all
   of that telegram's words are listed, or each word of its body is a sign, or has one reading or one
   doubt. Each dropped group of a telegram that's read is listed too.
@@ -122,9 +144,10 @@ be checked.
 The tests also send every body of every dialect, turn each of its words into some 40 other things,
 and cut every run of bytes out of a sample of feeds. No false reading may come out. With the changed
 words, and with each cut of a full telegram, every value has to be a reading or a doubt. A plain
-model follows the stations' last levels, and no checked reading may change if the damaged telegrams
-are taken away. A script sends 300,000 telegrams from 50,000 stations through the built program,
-with a tenth of them damaged.
+model follows the stations' last levels, and adding a late level may change no other. If the whole
+telegrams are in order, no checked reading may change when the damaged ones are taken away. In any
+order, it has to be one that the whole telegrams give from one of them onward. A script sends
+300,000 telegrams from 50,000 stations through the built program, with a tenth of them damaged.
 
 The built program's speed and memory were measured by hand. Twelve million such telegrams (880 MB)
 take 5 to 8 seconds on one core, or 13 to 18 with `--doubts`, which syncs its file as it goes.
