@@ -1,19 +1,6 @@
 # Notes
 
 ## Open questions
-SPEC.md gives no format, so the telegram and its dialects are invented here. These choices are the
-owner's to overrule.
-
-- **Is a station's allowed change per report or per day?** It's taken as per day. A fixed change
-  would restore the wrong digits, with confidence, after a station had been silent for weeks.
-- **Should the last levels outlive a run?** They don't. After a restart, a station's shortened
-  levels are doubtful until it sends one in full.
-- **Should a damaged telegram be read at all?** It is, since the spec asks the reader to find its
-  place again. But its sum can't be checked, so a changed digit or an added word would go unseen,
-  and can break rule 1. One burst of noise is enough: if Cambodia's `00995 30250 30310` arrives as
-  `0099? 20250 30310`, the air's temperature is written as the water's. Such readings are marked, so
-  that a user can leave them out. The other choice is to list every damaged telegram as doubtful,
-  and lose its good readings too.
 - **Should an unchecked level's time decide whether a whole telegram is late?** It does, since a
   station's time is its last level's, checked or not. So a damaged telegram can change which whole
   one a checked level is restored from, if the whole ones arrive out of order. A Thai station that's
@@ -25,7 +12,8 @@ owner's to overrule.
   against rule 9.
 
 ## Rules that must always hold
-1. A garbled or dropped group never puts another value under the wrong measurement.
+1. A garbled or dropped group never puts another value under the wrong measurement. A second,
+   unseen fault in the same telegram can, so that telegram's readings are marked as unchecked.
 2. A garbled or dropped group never puts a value under the wrong station.
 3. A missing reading is never reported as zero, or as any other number.
 4. Omitted digits are restored only when exactly one level lies within the station's allowed change
@@ -37,8 +25,12 @@ owner's to overrule.
 9. A late level never changes how any other level is restored, doubted or marked.
 
 ## Other rules
-- The allowed change is the daily one times the days since the last level, before or after it. Part
-  of a day counts as a whole one, and so does no time at all.
+- The allowed change is per day: it's the daily one times the days since the last level, before or
+  after it. Part of a day counts as a whole one, and so does no time at all.
+- Last levels don't outlive a run, and nor do the stations' times. After a restart, a station's
+  short levels are doubtful until it sends one in full.
+- A damaged telegram is still read, and its readings are marked as unchecked. Refusing them all
+  would lose far more good readings than bad ones.
 - The last level is the one that was written last, checked or not, leaving out those that were late.
 - A full level is taken as it's sent, however far it is from the last.
 - When no level fits a short one that isn't late, the last level is forgotten until a full one

@@ -89,11 +89,17 @@ left what arrived, and keeps the values on which they all agree.
 | `bad_heading`, `bad_closing`, `too_many_groups`, `wrong_sum` | A whole telegram, which can't be trusted |
 | `unknown_station`, `not_in_table` | A whole telegram, from an unlisted station or with a body that its dialect doesn't allow |
 
-Two faults in one telegram can hide each other. If a group is unreadable or dropped, the sum can't
-be checked, so a changed digit or an added word elsewhere may go unseen. Those readings have `no`
-under `checked`. So does a level that's restored from such a level, and each one after it until the
-station sends a full level that isn't late, in a whole telegram. The sum doesn't show two changes
-that cancel out, or two groups that change places.
+If a group is unreadable or dropped, the telegram is still read, but its sum can't be checked. Its
+readings have `no` under `checked`. So does a level that's restored from such a level, and each one
+after it until the station sends a full level that isn't late, in a whole telegram.
+
+**A second, unseen fault in such a telegram can give a wrong value, or put a value under the wrong
+measurement.** If Cambodia's `00995 30250 30310` arrives as `0099? 20250 30310`, the air's
+temperature is written as the water's. If you can't take that risk, keep only the readings that have
+`yes` under `checked`.
+
+Even in a whole telegram, the sum doesn't show two changes that cancel out, or two groups that
+change places.
 
 ## What's proved
 These hold from the words of a feed to the readings and doubts that are handed over to be written.

@@ -82,6 +82,13 @@ test "the groups after a garbled one are read, but unchecked" {
   expect doubts(feed) == "{garbled}:garbled"
 }
 
+test "a second fault can put a value under the wrong measurement, but never as checked" {
+  feed = telegram(71_401, "00995 30250 30310").replace("00995 30250", "0099? 20250")
+  expect values(feed) == [(:water_temperature, :observed(31_000))]
+  expect doubts(feed) == "0099?:garbled 20250:meaning_unsure"
+  expect decode_feed(feed).readings.all(reading => not reading.is_checked)
+}
+
 test "rain isn't taken for a level when its section's sign is lost" {
   feed = telegram(51_201, "99999 10125")
   expect values(feed.replace("99999 ", "")) == []
