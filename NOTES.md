@@ -1,15 +1,7 @@
 # Notes
 
 ## Open questions
-- **Should an unchecked level's time decide whether a whole telegram is late?** It does, since a
-  station's time is its last level's, checked or not. So a damaged telegram can change which whole
-  one a checked level is restored from, if the whole ones arrive out of order. A Thai station that's
-  allowed 30 cm a day sends 19.00 m on the 9th. Then come a damaged level that's dated the 1st, and
-  20.10 m from the 8th, which is no longer late. A short 19.00 m on the 9th is then restored as
-  20.00 m, and marked as checked. Rule 8 is taken to allow that, since only whole telegrams go into
-  the value. The other choice is to keep a second record for each station, from whole telegrams
-  alone, and mark a level as checked only if both agree. A late level could then change a mark,
-  against rule 9.
+None.
 
 ## Rules that must always hold
 1. A garbled or dropped group never puts another value under the wrong measurement. A second,
@@ -23,12 +15,17 @@
 7. However long the feed runs, the reader keeps only one telegram and one small record per station.
 8. A reading that's marked as checked never rests on a telegram whose sum couldn't be checked.
 9. A late level never changes how any other level is restored, doubted or marked.
+10. Cutting a feed between telegrams into runs that share a levels file changes no reading, mark or
+    doubt, apart from line numbers.
+11. However the reader is stopped, the levels file is whole, and never ahead of the output.
 
 ## Other rules
 - The allowed change is per day: it's the daily one times the days since the last level, before or
   after it. Part of a day counts as a whole one, and so does no time at all.
-- Last levels don't outlive a run, and nor do the stations' times. After a restart, a station's
-  short levels are doubtful until it sends one in full.
+- Without `--levels`, last levels don't outlive a run, and nor do the stations' times. After a
+  restart, a station's short levels are then doubtful until it sends one in full.
+- An unchecked level sets its station's time like any other, so it can decide whether a whole
+  telegram is late. Rule 8 allows that, since only whole telegrams go into a checked value.
 - A damaged telegram is still read, and its readings are marked as unchecked. Refusing them all
   would lose far more good readings than bad ones.
 - The last level is the one that was written last, checked or not, leaving out those that were late.
@@ -52,3 +49,13 @@
 - A feed that's a file is read as far as it went when it was opened. To follow one, pipe it in.
 - A station can be listed only once, with an allowed change from 0 to 99,999.
 - `--doubts` takes a file, and not a named pipe, the feed or the stations file.
+- The levels file's columns are found by name. Any others are ignored, and aren't written back.
+- A level in that file is digits, with a minus sign or not, and any point has digits on both sides.
+  No cell may have spaces around it. A time may have any minutes and seconds, but no leap second.
+- The row of a station that isn't listed is checked and rounded like any other.
+- The levels file is written again as a run starts, so it's then in order and rounded. An edit
+  that's made during a run isn't read, and is lost at the next save.
+- `--levels` takes a file, and not a pipe, a device or the file that standard output or standard
+  error goes to.
+- If the levels file can't be written during a run, the reader writes all that it has read and
+  stops. It exits with 3, even if the feed has failed or a signal has come.
