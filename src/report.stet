@@ -44,7 +44,7 @@ fn add_value(edit out: List<u8>, value: Value) {
   }
 }
 
-fn add_thousandths(edit out: List<u8>, number: Thousandths) {
+pub fn add_thousandths(edit out: List<u8>, number: Thousandths) {
   if number < 0 { out.push('-') }
   size = number.abs()
   out.extend_number(size / 1000, 10)
