@@ -23,7 +23,7 @@ type Telegram {
   size: Size = 0,
 } where size <= max_words
 
-pub type Decoder { gauges: Gauges, telegram: Telegram? = none }
+pub type Decoder { pub readonly gauges: Gauges, telegram: Telegram? = none }
 
 pub fn Decoder.new(take gauges: Gauges) -> Decoder {
   claim identical(result.gauges, old gauges) and result.telegram is none

@@ -41,6 +41,9 @@ pub fn Gauge.new(dialect: Dialect, daily_change: DailyChange) -> Gauge {
   Gauge { dialect, daily_change }
 }
 
+// The same station's record, as an earlier run left it.
+pub fn Gauge.resumed(self, last: LastLevel) -> Gauge { Gauge { ..self, last } }
+
 // A short level is the remainder of the whole one, when it's divided by this.
 table short_level_modulus(dialect: Dialect) -> Int {
   :thailand or :vietnam          => 100

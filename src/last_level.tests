@@ -1,5 +1,7 @@
 // Follows each station's last level through a feed, beside a plain model of NOTES.md's rules.
-import ./findings { Reading, Reason, Value }
+import ./decoder { Decoder }
+import ./findings { Doubt, Findings, Reading, Reason, Value }
+import ./levels
 import ./samples { decode, telegram }
 import ./stations { Station }
 import ./units
@@ -255,4 +257,56 @@ test "an unchecked telegram's time can keep a whole one from being late" {
   expect readings_of(feed).last()
     is some(Reading { value: :restored(20_000), is_checked: true, .. })
   expect comes_from_whole_telegrams(feed)
+}
+
+// Reads a feed as a run that starts from this levels file would, and brings the file up to date.
+fn run_from(edit file: List<u8>, feed: Str) -> Findings {
+  var saved = levels.parse(file), gauges = copy samples.gauges
+  levels.resume(edit gauges, saved)
+  var feed_decoder = Decoder.new(gauges)
+  found = samples.decode_with(edit feed_decoder, feed)
+  for (station, last) in levels.touched_by(found, feed_decoder.gauges) { saved[station] = last }
+  for station, record in feed_decoder.gauges {
+    expect (saved.get(station) else :never_had) == record.last
+  }
+
+  file = levels.to_csv(saved)
+  found
+}
+
+fn without_lines(doubts: [Doubt]) -> List<(List<u8>, Reason, Station?)> {
+  doubts.map(doubt => (copy doubt.word.bytes(), doubt.reason, doubt.station))
+}
+
+// Each Bool says whether a run ends after that report.
+fn expect_same_in_runs(reports: [(Report, Bool)]) {
+  var file = List<u8>(), feed = "", in_runs = Findings {}
+  for at, (report, ends_run) in reports {
+    feed.add(report.text())
+    if not ends_run and at < reports.size - 1 { continue }
+    found = run_from(edit file, feed)
+    in_runs.readings += found.readings
+    in_runs.doubts += found.doubts
+    feed.clear()
+  }
+
+  whole = decode(reports.map(((report, _)) => report.text()).join(""))
+  expect in_runs.readings == whole.readings
+  expect without_lines(in_runs.doubts) == without_lines(whole.doubts)
+}
+
+test "cutting a feed into runs that share their levels changes no reading, mark or doubt" (
+  sender: Sender,
+  reports: List<(Report, Bool)>,
+) {
+  firsts = Sender.all.map(each => (Report { sender: each, day: 1, level: 2000, form: :full }, true))
+  expect_same_in_runs(reports)
+  expect_same_in_runs(firsts + reports)
+
+  // One station's reports on nearby days are the likeliest to be restored, late or forgotten.
+  close = reports.map(((report, ends_run)) => {
+    (Report { ..report, sender, day: report.day % 3 + 1 }, ends_run)
+  })
+
+  expect_same_in_runs(firsts + close)
 }

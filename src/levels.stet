@@ -2,13 +2,48 @@
 import csv
 import time
 import ./dialects { Dialect }
+import ./findings { Findings }
 import ./gauge { LastLevel, Level, Sighting }
 import ./report
-import ./stations { Station }
+import ./stations { Gauges, Station }
 import ./units { Thousandths }
 
 // It may have stations that aren't listed today.
 pub type Levels = Map<Station, LastLevel>
+
+// Gives each listed station its saved level.
+pub fn resume(edit gauges: Gauges, saved: Levels) {
+  // A station gets its own level and no other, and keeps today's allowed change.
+  claim every station: Station {
+    gauges.get(station) == (old gauges).get(station)
+      .map(record => record.resumed(saved.get(station) else record.last))
+  }
+
+  for station, last in saved {
+    if edit gauges.get(station) is some(record) { record = record.resumed(last) }
+  }
+}
+
+// The last levels of the stations whose records these findings may have changed. Going by the
+// findings is much quicker than looking at every station after each piece of the feed.
+pub fn touched_by(found: Findings, gauges: Gauges) -> List<(Station, LastLevel)> {
+  var touched = List<(Station, LastLevel)>()
+  for reading in found.readings {
+    if reading.measurement == :level and gauges.get(reading.station) is some(record) {
+      touched.push((reading.station, record.last))
+    }
+  }
+
+  for doubt in found.doubts {
+    if doubt.reason == :no_level_fits
+        and doubt.station is some(station)
+        and gauges.get(station) is some(record) {
+      touched.push((station, record.last))
+    }
+  }
+
+  touched
+}
 
 pub const header = "station,time,level_m,checked\n"
 

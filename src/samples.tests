@@ -19,7 +19,12 @@ pub const gauges = stations.parse(station_list)
 
 // Reads a whole feed from those stations.
 pub fn decode(feed: [u8]) -> Findings {
-  var splitter = Splitter.new(), feed_decoder = Decoder.new(gauges), found = Findings {}
+  var feed_decoder = Decoder.new(gauges)
+  decode_with(edit feed_decoder, feed)
+}
+
+pub fn decode_with(edit feed_decoder: Decoder, feed: [u8]) -> Findings {
+  var splitter = Splitter.new(), found = Findings {}
   splitter.split(feed, word => feed_decoder.read(word, edit found))
   splitter.finish(word => feed_decoder.read(word, edit found))
   feed_decoder.finish(edit found)
