@@ -1,4 +1,4 @@
-// gauges --stations FILE [--doubts FILE] [FEED]
+// gauges --stations FILE [--doubts FILE] [--levels FILE] [FEED]
 //
 // Decodes a feed of river gauge telegrams as it arrives. README.md describes the format.
 
@@ -12,8 +12,10 @@ import system { Stdin }
 import tasks
 import ./decoder { Decoder }
 import ./findings { Findings }
+import ./levels
+import ./levels_file { LevelsFile }
 import ./report
-import ./stations
+import ./stations { Gauges }
 import ./words { Splitter }
 
 // If nobody takes the last of the output this long after a signal, the program ends anyway.
@@ -24,14 +26,15 @@ data Options {
   feed: cli.FileOrDash?,
   stations: cli.File,  // a CSV file with the columns station and allowed_change_cm_per_day
   doubts: cli.File?,   // add the doubtful groups to this file, and not to standard error
+  levels: cli.File?,   // start from the last levels in this CSV file, and keep it up to date
 }
 
 Options is cli.Cli { feed as "FEED" }
 
 // Each holds the message for the user.
-type Failure = bad_input(Text) | lost_output(Text)
+type Failure = bad_input(Text) | lost_output(Text) | unsaved_levels(Text)
 
-fn read_stations(file: cli.File) -> stations.Gauges {
+fn read_stations(file: cli.File) -> Gauges {
   text = io.read_text(file.path()) catch e { fail Failure.bad_input("{e}") }
   stations.parse(text) catch e { fail Failure.bad_input("{file.text()}: {e}") }
 }
@@ -50,6 +53,36 @@ fn check_doubts_file(options: Options) {
   if is_taken { fail Failure.bad_input("--doubts is one of the inputs") }
 }
 
+fn check_levels_file(path: Path, options: Options) {
+  if is_input(path, options) {
+    fail Failure.bad_input("--levels is the feed or the stations file")
+  }
+
+  doubts = options.doubts?.path() else return
+
+  // `is_within` compares where the names lead, since neither file may exist yet.
+  if io.is_same_file(path, doubts) or (io.is_within(path, doubts) and io.is_within(doubts, path)) {
+    fail Failure.bad_input("--levels is the doubts file")
+  }
+}
+
+fn open_levels_file(options: Options) -> LevelsFile? {
+  path = try options.levels?.path()
+  check_levels_file(path, options) catch io.Error(e) { fail Failure.bad_input("{e}") }
+  levels_file.open(path) catch fault {
+    fail match fault {
+      :refused(message) => Failure.bad_input(message)
+      :unwritable(message) => Failure.unsaved_levels(message)
+    }
+  }
+}
+
+fn check_saved(kept: LevelsFile?) {
+  if kept is some(file) and file.write_error is some(message) {
+    fail Failure.unsaved_levels(message)
+  }
+}
+
 type Output { doubts_file: Path?, has_doubts: Bool = false, buffer: List<u8> = [] }
 
 // Writes the headers. A file of doubts that already has rows keeps them, and its header.
@@ -63,17 +96,16 @@ fn Output.start(self) {
   io.write_stdout(report.readings_header) catch e { fail Failure.lost_output("{e}") }
 }
 
-// Writes what has been found, and empties it. A signal doesn't interrupt this.
-fn Output.write(edit self, edit found: Findings) {
-  tasks.uncanceled(forever, () => @write_findings(edit found))
+// Writes what has been found. A signal doesn't interrupt this.
+fn Output.write(edit self, found: Findings) {
+  tasks.uncanceled(forever, () => @write_findings(found))
 }
 
-fn Output.write_findings(edit self, edit found: Findings) {
+fn Output.write_findings(edit self, found: Findings) {
   if not found.readings.is_empty() {
     @buffer.clear()
     report.add_readings(edit @buffer, found.readings)
     io.write_stdout(@buffer) catch e { fail Failure.lost_output("{e}") }
-    found.readings.clear()
   }
 
   if not found.doubts.is_empty() {
@@ -82,7 +114,6 @@ fn Output.write_findings(edit self, edit found: Findings) {
     report.add_doubts(edit @buffer, found.doubts)
     @write_doubts()
     @has_doubts = true
-    found.doubts.clear()
   }
 }
 
@@ -97,7 +128,13 @@ fn Output.write_doubts(self) {
 }
 
 // Reads until the feed ends or fails, or this is canceled, and writes all that has arrived by then.
-fn read_feed(edit feed: io.Reader, edit feed_decoder: Decoder, edit output: Output) {
+// After each write, `on_written` gets what was written, and the records as that has left them.
+fn read_feed(
+  edit feed: io.Reader,
+  edit feed_decoder: Decoder,
+  edit output: Output,
+  on_written: fn(Findings, Gauges),
+) {
   var splitter = Splitter.new(), found = Findings {}, read_error: Text? = none
 
   // Everything is written before each wait for more, since the feed may be quiet for hours.
@@ -110,27 +147,41 @@ fn read_feed(edit feed: io.Reader, edit feed_decoder: Decoder, edit output: Outp
     if size == 0 { break }
     splitter.split(feed.buffered(), word => feed_decoder.read(word, edit found))
     feed.skip(size)
-    output.write(edit found)
+    output.write(found)
+    on_written(found, feed_decoder.gauges)
+    found.readings.clear()
+    found.doubts.clear()
   }
 
   splitter.finish(word => feed_decoder.read(word, edit found))
   feed_decoder.finish(edit found)
-  output.write(edit found)
+  output.write(found)
+  on_written(found, feed_decoder.gauges)
   if read_error is some(message) { fail Failure.bad_input(message) }
 }
 
 // Returns whether there were any doubts.
 fn run(options: Options) -> Bool {
-  var feed_decoder = Decoder.new(read_stations(options.stations))
+  var gauges = read_stations(options.stations)
   check_doubts_file(options)
   var feed = io.reader_or_stdin(options.feed?.path()) catch e { fail Failure.bad_input("{e}") }
-  var output = Output { doubts_file: options.doubts?.path() }
+  var kept = open_levels_file(options)
+  if kept is some(file) { levels.resume(edit gauges, file.levels) }
+  var feed_decoder = Decoder.new(gauges), output = Output { doubts_file: options.doubts?.path() }
   output.start()
 
   (_, received) = sockets.until_signal([:int, :term, :hup], time_to_stop, () => {
-    read_feed(edit feed, edit feed_decoder, edit output)
-  })
+    edit file = kept else return read_feed(edit feed, edit feed_decoder, edit output, (_, _) => {})
+    file.keep_up_to_date(on_written => {
+      read_feed(edit feed, edit feed_decoder, edit output, on_written)
+    })
+  }) catch failure {
+    // Levels that weren't saved matter more than a feed that has failed.
+    if failure is :bad_input(_) { check_saved(kept) }
+    fail failure
+  }
 
+  check_saved(kept)
   if received is some(signal) { Signals.exit_with_signal(signal) }
   output.has_doubts
 }
@@ -142,6 +193,8 @@ fn main() -> u8 {
       :bad_input(message) => io.report(2, "gauges: {system.unquoted_line(message)}")
       :lost_output(message) =>
         io.report(3, "gauges: output was lost: {system.unquoted_line(message)}")
+      :unsaved_levels(message) =>
+        io.report(3, "gauges: the levels can't be saved: {system.unquoted_line(message)}")
     }
   }
 

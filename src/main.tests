@@ -423,3 +423,263 @@ test "a long feed of damage, of noise or of one endless word takes little memory
   set_time_limit(120s)
   expect run_in_little_memory(each(good.replace("33120 ", ""), "LAO 10845 ", "10845 ", "#")) == 1
 }
+
+// With --levels
+
+const with_levels = "--stations stations --levels levels.csv"
+const five_stations = """
+  station,allowed_change_cm_per_day
+  41001,120
+  51201,150
+  61301,40
+  71401,60
+  81501,30
+  """
+
+// The levels file after the telegram `good`.
+const good_levels = levels.header + "51201,2027-01-07T00:00:00Z,8.450,yes\n"
+
+// `doubted` is one of the reasons that are given, or is empty if there are none.
+fn expect_run(stations_file: Str, feed: Str, readings: Str, doubted: Str) {
+  outcome = run_command("--stations {stations_file} --levels levels.csv", input: feed)
+  expect outcome.stdout == "{report.readings_header}{readings}\n"
+  expect outcome.exit_code == Int(not doubted.is_empty()) and outcome.stderr.contains(doubted)
+}
+
+test "each run starts from the levels of the last, even for a station that wasn't listed"
+    with scenarios {
+  with_tool(() => {
+    write_file("stations", five_stations)
+    write_file("fewer", "station,allowed_change_cm_per_day\n51201,300\n")
+    expect_run(
+      "stations",
+      feed: """
+        MMR 01027 41001 07071 13001 41001 07071 10172=
+        LAO 01027 51201 08072 11012 33?20 51201 08072 63705=
+        THA 01570 61301 07072 55555 10900 61301 07072 04771=
+        THA 01570 61301 08072 55555 20050 61301 08072 15921=
+        VNM 01027 81501 08071 20480 81501 08071 00651=
+        """,
+      readings: """
+        41001,2027-01-07T00:30:00Z,level,9.147,m,observed,yes
+        51201,2027-01-08T00:00:00Z,level,10.120,m,observed,no
+        61301,2027-01-07T00:00:00Z,level,9.000,m,observed,yes
+        81501,2027-01-08T00:00:00Z,level,-0.200,m,observed,yes
+        """,
+      doubted: "no_level_fits",
+    )
+    expect read_file("levels.csv") == """
+      station,time,level_m,checked
+      41001,2027-01-07T00:30:00Z,9.147,yes
+      51201,2027-01-08T00:00:00Z,10.120,no
+      61301,2027-01-08T00:00:00Z,,
+      81501,2027-01-08T00:00:00Z,-0.200,yes
+
+      """
+
+    expect_run(
+      "stations",
+      feed: """
+        MMR 01027 41001 08071 20990 41001 08071 20161=
+        LAO 01027 51201 07071 10995 51201 07071 28566=
+        LAO 01027 51201 09071 20030 51201 09071 41601=
+        THA 01570 61301 07072 55555 10900 61301 07072 04771=
+        THA 01570 61301 09072 55555 20002 61301 09072 17873=
+        VNM 01027 81501 09071 10005 81501 09071 92176=
+        """,
+      readings: """
+        41001,2027-01-08T00:30:00Z,level,9.114,m,restored,yes
+        51201,2027-01-07T00:00:00Z,level,9.950,m,observed,yes
+        51201,2027-01-09T00:00:00Z,level,10.300,m,restored,no
+        61301,2027-01-07T00:00:00Z,level,9.000,m,observed,yes
+        81501,2027-01-09T00:00:00Z,level,0.050,m,restored,yes
+        """,
+      doubted: "no_last_level",
+    )
+
+    expect_run(
+      "fewer",
+      feed: """
+        VNM 01027 81501 10071 20900 81501 10071 05071=
+        LAO 01027 51201 10071 20280 51201 10071 43851=
+        """,
+      readings: """
+        51201,2027-01-10T00:00:00Z,level,12.800,m,restored,no
+        """,
+      doubted: "unknown_station",
+    )
+
+    expect_run(
+      "stations",
+      feed: """
+        VNM 01027 81501 10071 10025 81501 10071 94196=
+        LAO 01027 51201 11071 20400 51201 11071 45971=
+        MMR 01027 41001 11071 20100 41001 11071 25271=
+        """,
+      readings: """
+        81501,2027-01-10T00:00:00Z,level,0.250,m,restored,yes
+        51201,2027-01-11T00:00:00Z,level,14.000,m,restored,no
+        """,
+      doubted: "several_levels_fit",
+    )
+  })
+}
+
+test "levels that are entered by hand are rounded to their dialects' steps" with scenarios {
+  by_hand = """
+    station,time,level_m,checked
+    81501,2027-01-07T00:00:00Z,-0.205,yes
+    61301,2027-01-07T00:00:00Z,9,no
+    41001,2027-01-07T00:30:00Z,9.15,yes
+    71401,2027-01-07T00:00:00Z,99.984,yes
+    51201,2027-01-07T00:00:00Z,9.995,yes
+    """
+  with_tool(() => {
+    write_file(
+      "stations",
+      "station,allowed_change_cm_per_day\n41001,0\n51201,0\n61301,0\n71401,0\n81501,0\n",
+    )
+    write_file("levels.csv", by_hand)
+    expect_run(
+      "stations",
+      feed: """
+        MMR 01027 41001 08071 20002 41001 08071 19173=
+        LAO 01027 51201 08071 20000 51201 08071 39571=
+        THA 01570 61301 08072 55555 20000 61301 08072 15871=
+        KHM 01027 71401 08071 10998 71401 08071 70969=
+        VNM 01027 81501 08071 10080 81501 08071 90251=
+        """,
+      readings: """
+        41001,2027-01-08T00:30:00Z,level,9.150,m,restored,yes
+        51201,2027-01-08T00:00:00Z,level,10.000,m,restored,yes
+        61301,2027-01-08T00:00:00Z,level,9.000,m,restored,no
+        71401,2027-01-08T00:00:00Z,level,99.980,m,restored,yes
+        81501,2027-01-08T00:00:00Z,level,-0.200,m,restored,yes
+        """,
+      doubted: "",
+    )
+  })
+}
+
+test "the levels file is created even if no station has a level" with scenarios {
+  with_tool(() => {
+    if each(false, true) { write_file("levels.csv", "") }
+    expect run_command(with_levels) == CommandResult { stdout: report.readings_header }
+    expect read_file("levels.csv") == levels.header
+  })
+}
+
+test "a bad levels file is refused by its line, and left as it was" with scenarios {
+  (rows, feed, message) = each(
+    (
+      "61301,2027-01-07T00:00:00Z,9.000,yes\n51201,2027-01-07T00:00:00Z,99.985,yes\n",
+      "THA 01570 61301 08072 55555 20010 61301 08072 15881=\n",
+      "line 3: the station's dialect couldn't send that level",
+    ),
+    (
+      "51201,2027-01-07T00:00:00Z,,yes\n",
+      "LAO 01027 51201 08071 20030 51201 08071 39601=\n",
+      "line 2: a level needs a mark, and a mark needs a level",
+    ),
+    (
+      "51201,2027-01-07T00:00:00Z\n",
+      good,
+      "a row has a different number of cells than the header, on line 2",
+    ),
+  )
+  with_tool(() => {
+    write_file("stations", five_stations)
+    write_file("levels.csv", levels.header + rows)
+    expect run_command(with_levels, input: feed) == refusal("levels.csv: {message}")
+    expect read_file("levels.csv") == levels.header + rows
+  })
+}
+
+test "the levels file can't be an input or the doubts file, or a folder" with scenarios {
+  with_tool(() => {
+    for input in ["feed", "./stations"] {
+      expect run_command("--stations stations --levels {input} feed")
+        == refusal("--levels is the feed or the stations file")
+    }
+
+    expect read_file("feed") == good and read_file("stations") == samples.station_list
+    feed = "LAO 01027 51201 07071 10995 51201 07071 28566=\n"
+    command = "{with_levels} --doubts ./levels.csv"
+    expect run_command(command, input: feed) == refusal("--levels is the doubts file")
+    expect read_file("levels.csv") is none
+    write_file("levels.csv", good_levels)
+    expect run_command(command, input: feed) == refusal("--levels is the doubts file")
+    expect read_file("levels.csv") == good_levels
+
+    write_file("folder/file", "")
+    expect run_command("--stations stations --levels folder feed")
+      == refusal("\"./folder\": it's a folder")
+  })
+}
+
+test "a folder that's absent is found out before any feed is read" with scenarios {
+  with_tool(() => {
+    expect run_command("--stations stations --levels absent/levels.csv feed") == CommandResult {
+      exit_code: 3,
+      stderr: "gauges: the levels can't be saved: \"absent/levels.csv\": no such file or folder\n",
+    }
+  })
+}
+
+test "a signal leaves the levels up to date, even with a telegram open" with scenarios {
+  signal: SignalKind = each(:int, :term, :hup)
+  with_tool(() => {
+    process = start_command(with_levels)
+    process.type_text(good.replace("=", "\n"))
+    scenarios.wait(10s)
+    expect read_file("levels.csv") == levels.header
+    process.signal(signal)
+    expect process.wait_for_exit(1s) == Int(signal.exit_code())
+    expect read_file("levels.csv") == good_levels
+  })
+}
+
+test "a feed that fails leaves the levels up to date"
+    with Fs, Disk, FileInfo, FileControl = disk_with_stations(),
+      Env = FakeEnv { arguments: ["--stations", "stations", "--levels", "levels.csv"] },
+      Stdin = Line { text: good[..good.size - 1].bytes, hangs_up: true },
+      Stdout, Console = FakeStdout.new(),
+      Signals = FakeSignals.new(),
+      Log = FakeLog {} {
+  expect main() == 2
+  expect io.read_text("levels.csv") == good_levels
+}
+
+test "the levels file holds nothing from a telegram whose readings or doubts were lost"
+    with scenarios {
+  loses_doubts = each(false, true)
+  with_tool(() => {
+    process = start_command("{with_levels} --doubts doubts")
+    process.type_text(good)
+    expect becomes_true(1s, () => process.stdout().ends_with(good_rows))
+    if loses_doubts {
+      scenarios.remove_file("doubts")
+      write_file("doubts/in_the_way", "")
+    } else {
+      process.close_output()
+    }
+
+    process.type_text(telegram(51_201, "10900 33120", day: 8).replace("33120", "33?20"))
+    expect process.wait_for_exit(1m) == 3
+    expect read_file("levels.csv") == good_levels
+  })
+}
+
+test "levels that can't be saved make the exit code 3, even at a signal" with scenarios {
+  with_tool(() => {
+    process = start_command(with_levels)
+    expect becomes_true(1s, () => process.stdout() == report.readings_header)
+    scenarios.set_disk_fault(:full)
+    process.type_text(good.replace("=", "\n"))
+    scenarios.wait(1s)
+    if each(false, true) { process.signal(:term) } else { process.close_input() }
+    expect process.wait_for_exit(1s) == 3
+    expect process.stderr().contains("gauges: the levels can't be saved: \"levels.csv\"")
+    expect process.stdout().ends_with(good_rows) and read_file("levels.csv") == levels.header
+  })
+}
