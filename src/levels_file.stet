@@ -4,34 +4,37 @@ import io
 import tasks
 import ./findings { Findings }
 import ./levels { Levels }
+import ./locked_file { LockedFile }
 import ./stations { Gauges }
 
 // Each holds the message for the user. A file that's refused has been left as it was.
 pub type Fault = refused(Text) | unwritable(Text)
 
 pub type LevelsFile {
-  path: Path,
+  file: LockedFile,
   pub readonly levels: Levels,
   pub readonly write_error: Text? = none,  // Nothing more is saved after this.
 }
 
-// Reads the file, and writes it at once, to find out whether it can be written.
+// Locks and reads the file, and writes it at once, to find out whether it can be written.
 pub fn open(path: Path) -> LevelsFile fails Fault {
-  contents = read_if_there(path) catch e { fail :refused("{e}") }
-  saved = levels.parse(contents) catch e { fail :refused("{path.display()}: {e}") }
-  io.save(path, levels.to_csv(saved)) catch e { fail :unwritable("{e}") }
-  LevelsFile { path, levels: saved }
-}
-
-fn read_if_there(path: Path) -> List<u8> {
-  file = file_details.open_regular_file(path) catch io.Error {
-    reason: :missing | :not_folder,
-    ..,
-  } {
-    return []
+  check_readable(path) catch e { fail :refused("{e}") }
+  var file = LockedFile.open(path) catch e {
+    if e.reason == :busy { fail :refused("{path.display()} is in use by another run") }
+    fail :unwritable("{e}")
   }
 
-  file.read_all()
+  contents = file.read() catch e { fail :refused("{e}") }
+  saved = levels.parse(contents) catch e { fail :refused("{path.display()}: {e}") }
+  file.save(levels.to_csv(saved)) catch e { fail :unwritable("{e}") }
+  LevelsFile { file, levels: saved }
+}
+
+// Locking needs the right to write, so its failure wouldn't say whether the file can be read.
+fn check_readable(path: Path) {
+  _ = file_details.open_regular_file(path) catch io.Error { reason: :missing | :not_folder, .. } {
+    return
+  }
 }
 
 // Runs `work`, and then saves the levels even if it has failed. `work` passes its findings to the
@@ -49,7 +52,7 @@ pub fn LevelsFile.keep_up_to_date<E>(edit self, work: fn(fn(Findings, Gauges)) f
 
 // A signal doesn't interrupt this.
 fn LevelsFile.save(edit self) {
-  tasks.uncanceled(forever, () => io.save(@path, levels.to_csv(@levels))) catch e {
+  tasks.uncanceled(forever, () => @file.save(levels.to_csv(@levels))) catch e {
     @write_error = "{e}"
   }
 }

@@ -683,3 +683,71 @@ test "levels that can't be saved make the exit code 3, even at a signal" with sc
     expect process.stdout().ends_with(good_rows) and read_file("levels.csv") == levels.header
   })
 }
+
+test "a levels file is refused while another run has it, but its neighbor isn't" with scenarios {
+  with_tool(() => {
+    first = start_command(with_levels)
+    first.type_text(good)
+    scenarios.wait(10s)
+    before = read_file("levels.csv")
+    expect run_command("{with_levels} feed") == refusal("levels.csv is in use by another run")
+    expect read_file("levels.csv") == before
+    expect run_command("--stations stations --levels other.csv feed").exit_code == 0
+
+    first.signal(each(:term, :kill))
+    expect first.wait_for_exit(1s) is not none
+    expect run_command("{with_levels} feed").exit_code == 0
+  })
+}
+
+test "runs that start at once never lose each other's levels" with scenarios {
+  with_tool(() => {
+    if each(false, true) { write_file("levels.csv", levels.header) }
+    senders = [41_001, 51_201, 51_202]
+    outcomes = simulate(only: [], () => tasks.map(senders, station => {
+      run_command(with_levels, input: telegram(station, "10845"))
+    }))
+
+    saved = levels.parse(read_file("levels.csv") else "")
+    expect not saved.is_empty()
+    for at, outcome in outcomes {
+      if saved.has(senders[at]) {
+        expect outcome.exit_code == 0
+      } else {
+        expect outcome == refusal("levels.csv is in use by another run")
+      }
+    }
+  })
+}
+
+test "a run doesn't save over another that has taken its levels file's name" with scenarios {
+  with_tool(() => {
+    first = start_command(with_levels)
+    scenarios.wait(1s)
+    scenarios.remove_file("levels.csv")
+    second = start_command(with_levels)
+    scenarios.wait(1s)
+    first.type_text(good)
+    first.close_input()
+    expect first.wait_for_exit(1s) == 3 and read_file("levels.csv") == levels.header
+    second.close_input()
+    expect second.wait_for_exit(1s) == 0
+  })
+}
+
+test "a kill, a power failure or a bad disk leaves the old levels or the new" with scenarios {
+  with_tool(() => {
+    before = levels.header + "51201,2027-01-06T00:00:00Z,8.000,no\n"
+    write_file("levels.csv", before)
+    outcome = simulate(() => run_command("{with_levels} feed"))
+    if read_file("levels.csv") == good_levels {
+      expect outcome.stdout == report.readings_header + good_rows
+    } else {
+      expect read_file("levels.csv") == before and outcome.exit_code != 0
+    }
+
+    expect run_command("{with_levels} feed").exit_code == 0
+    scenarios.power_loss()
+    expect read_file("levels.csv") == good_levels
+  })
+}
