@@ -3,16 +3,20 @@ import file_details
 import io
 import tasks
 import ./findings { Findings }
+import ./gauge { LastLevel }
 import ./levels { Levels }
 import ./locked_file { LockedFile }
-import ./stations { Gauges }
+import ./stations { Gauges, Station }
+
+// A change has to be in the file within five seconds, and this leaves most of that for the disk.
+const time_between_saves = 1s
 
 // Each holds the message for the user. A file that's refused has been left as it was.
 pub type Fault = refused(Text) | unwritable(Text)
 
 pub type LevelsFile {
   file: LockedFile,
-  pub readonly levels: Levels,
+  pub readonly at_start: Levels,
   pub readonly write_error: Text? = none,  // Nothing more is saved after this.
 }
 
@@ -27,7 +31,7 @@ pub fn open(path: Path) -> LevelsFile fails Fault {
   contents = file.read() catch e { fail :refused("{e}") }
   saved = levels.parse(contents) catch e { fail :refused("{path.display()}: {e}") }
   file.save(levels.to_csv(saved)) catch e { fail :unwritable("{e}") }
-  LevelsFile { file, levels: saved }
+  LevelsFile { file, at_start: saved }
 }
 
 // Locking needs the right to write, so its failure wouldn't say whether the file can be read.
@@ -37,22 +41,57 @@ fn check_readable(path: Path) {
   }
 }
 
-// Runs `work`, and then saves the levels even if it has failed. `work` passes its findings to the
-// function that it's given once they're all written, so the file never gets ahead of the output.
-pub fn LevelsFile.keep_up_to_date<E>(edit self, work: fn(fn(Findings, Gauges)) fails E) fails E {
-  work((found, gauges) => {
-    for (station, last) in levels.touched_by(found, gauges) { @levels[station] = last }
-  }) catch e {
-    @save()
-    fail e
-  }
+// The levels as the output has left them. The decoder's own may be further on, while a write waits
+// for its reader.
+type Ledger { levels: Levels, is_saved: Bool = true }
 
-  @save()
+shared port Written = Ledger { record, take_unsaved }
+
+fn Ledger.record(edit self, touched: [(Station, LastLevel)]) {
+  for (station, last) in touched {
+    edit kept = @levels.get_or_insert(station, :never_had)
+    if kept != last { (kept, @is_saved) = (last, false) }
+  }
+}
+
+// Returns what the file should hold, or none if that hasn't changed since the last call.
+fn Ledger.take_unsaved(edit self) -> List<u8>? {
+  if @is_saved { return none }
+  @is_saved = true
+  levels.to_csv(@levels)
+}
+
+// Saves the levels while `work` runs, and when it ends or fails. `work` passes its findings to the
+// function that it's given once they're all written, so the file never gets ahead of the output.
+// It's canceled if a save fails.
+pub fn LevelsFile.keep_up_to_date<E>(edit self, work: fn(fn(Findings, Gauges)) fails E) fails E {
+  with Written = Ledger { levels: @at_start } {
+    // The saves have a task of their own, since `work` may wait for hours to read or to write.
+    tasks.cancel_when_with(
+      edit self,
+      () => work((found, gauges) => Written.record(levels.touched_by(found, gauges))),
+      (edit file) => file.save_until_canceled(),
+    ) catch e {
+      @save()
+      fail e
+    }
+
+    @save()
+  }
+}
+
+// It saves when it's canceled too, since after a signal `work` may never get to end.
+fn LevelsFile.save_until_canceled(edit self) {
+  while @write_error is none {
+    is_canceled = tasks.sleep(time_between_saves) is not :woke
+    @save()
+    if is_canceled { return }
+  }
 }
 
 // A signal doesn't interrupt this.
 fn LevelsFile.save(edit self) {
-  tasks.uncanceled(forever, () => @file.save(levels.to_csv(@levels))) catch e {
-    @write_error = "{e}"
-  }
+  if @write_error is not none { return }
+  contents = Written.take_unsaved() else return
+  tasks.uncanceled(forever, () => @file.save(contents)) catch e { @write_error = "{e}" }
 }

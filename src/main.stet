@@ -166,7 +166,7 @@ fn run(options: Options) -> Bool {
   check_doubts_file(options)
   var feed = io.reader_or_stdin(options.feed?.path()) catch e { fail Failure.bad_input("{e}") }
   var kept = open_levels_file(options)
-  if kept is some(file) { levels.resume(edit gauges, file.levels) }
+  if kept is some(file) { levels.resume(edit gauges, file.at_start) }
   var feed_decoder = Decoder.new(gauges), output = Output { doubts_file: options.doubts?.path() }
   output.start()
 

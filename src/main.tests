@@ -751,3 +751,68 @@ test "a kill, a power failure or a bad disk leaves the old levels or the new" wi
     expect read_file("levels.csv") == good_levels
   })
 }
+
+test "a level that's written or forgotten is saved within five seconds, on a quiet feed"
+    with scenarios {
+  with_tool(() => {
+    process = start_command(with_levels)
+    process.type_text(good)
+    scenarios.wait(5s)
+    scenarios.power_loss()
+    expect read_file("levels.csv") == good_levels
+
+    again = start_command(with_levels)
+    scenarios.wait(1h)
+    again.type_text(telegram(51_201, "20200", day: 8))
+    scenarios.wait(5s)
+    expect again.stderr().ends_with("no_level_fits\n")
+    expect read_file("levels.csv") == levels.header + "51201,2027-01-08T00:00:00Z,,\n"
+  })
+}
+
+test "a feed that's never quiet has its levels saved within five seconds" with scenarios {
+  with_tool(() => {
+    process = start_command(with_levels)
+    for level in 1000..1100 {
+      process.type_text(telegram(51_201, "1{level}"))
+      scenarios.wait(100ms)
+      if level < 1050 { continue }
+      saved = levels.parse(read_file("levels.csv") else "")
+      expect saved.get(51_201) is some(:known(last)) and level - 50 < last.level <= level
+    }
+  })
+}
+
+test "a live feed stops when its levels can't be saved" with scenarios {
+  with_tool(() => {
+    process = start_command(with_levels)
+    expect becomes_true(1s, () => process.stdout() == report.readings_header)
+    scenarios.set_disk_fault(each(:full, :error))
+    process.type_text(good)
+    expect process.wait_for_exit(5s) == 3
+    expect process.stderr().contains("gauges: the levels can't be saved: \"levels.csv\"")
+    expect read_file("levels.csv") == levels.header
+  })
+}
+
+test "whatever fails during a live feed, the levels file is whole and not ahead" with scenarios {
+  with_tool(() => {
+    write_file("levels.csv", levels.header)
+    process = simulate(() => {
+      live = start_command("{with_levels} --doubts doubts")
+      for (day, body) in [(7, "10845"), (8, "20200")] {
+        if live.exit_code() is none { live.type_text(telegram(51_201, body, day: day)) }
+        scenarios.wait(2s)
+      }
+
+      live
+    })
+
+    saved = read_file("levels.csv")
+    if saved != levels.header { expect process.stdout().contains(",level,8.450,") }
+    if saved != levels.header and saved != good_levels {
+      expect saved == levels.header + "51201,2027-01-08T00:00:00Z,,\n"
+      expect read_file("doubts") == report.doubts_header + "2,20200,51201,no_level_fits\n"
+    }
+  })
+}
