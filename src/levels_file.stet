@@ -93,5 +93,19 @@ fn LevelsFile.save_until_canceled(edit self) {
 fn LevelsFile.save(edit self) {
   if @write_error is not none { return }
   contents = Written.take_unsaved() else return
-  tasks.uncanceled(forever, () => @file.save(contents)) catch e { @write_error = "{e}" }
+  tasks.uncanceled(forever, () => {
+    sync_stream("/dev/stdout")
+    sync_stream("/dev/stderr")
+    @file.save(contents)
+  }) catch e {
+    @write_error = "{e}"
+  }
+}
+
+// Output that's redirected to a file has to be on the disk first, or a power failure could leave
+// the levels ahead of it. A pipe can't be synced, and nor can a file that this user can't open.
+fn sync_stream(stream: Path) {
+  {
+    if io.stat(stream)?.kind == :file { io.sync(stream) }
+  } catch io.Error { reason: :denied, .. } {}
 }

@@ -6,6 +6,7 @@
 must only panic explicitly
 
 import cli
+import file_details
 import io
 import sockets { Signals }
 import system { Stdin }
@@ -58,11 +59,23 @@ fn check_levels_file(path: Path, options: Options) {
     fail Failure.bad_input("--levels is the feed or the stations file")
   }
 
-  doubts = options.doubts?.path() else return
+  if io.is_same_file(path, "/dev/stdout") or io.is_same_file(path, "/dev/stderr") {
+    fail Failure.bad_input("--levels is where the output goes")
+  }
 
-  // `is_within` compares where the names lead, since neither file may exist yet.
-  if io.is_same_file(path, doubts) or (io.is_within(path, doubts) and io.is_within(doubts, path)) {
+  if options.doubts is some(doubts) and lead_to_one_file(path, doubts.path()) {
     fail Failure.bad_input("--levels is the doubts file")
+  }
+}
+
+// Unlike `io.is_same_file`, this also works for a file that doesn't exist yet.
+fn lead_to_one_file(first: Path, second: Path) -> Bool {
+  if io.is_same_file(first, second) { return true }
+  {
+    (one, other) = (file_details.resolve_link(first), file_details.resolve_link(second))
+    io.is_within(one, other) and io.is_within(other, one)
+  } catch io.Error { reason: :missing | :not_folder, .. } {
+    false  // A folder that's absent is reported when its file is written.
   }
 }
 
