@@ -6,6 +6,7 @@
 must only panic explicitly
 
 import cli
+import exec
 import file_details
 import io
 import sockets { Signals }
@@ -96,7 +97,12 @@ fn check_saved(kept: LevelsFile?) {
   }
 }
 
-type Output { doubts_file: Path?, has_doubts: Bool = false, buffer: List<u8> = [] }
+type Output {
+  doubts_file: Path?,
+  keeps_levels: Bool,
+  has_doubts: Bool = false,
+  buffer: List<u8> = [],
+}
 
 // Writes the headers. A file of doubts that already has rows keeps them, and its header.
 fn Output.start(self) {
@@ -135,8 +141,25 @@ fn Output.write_doubts(self) {
     io.append_lines(path, @buffer, header: report.doubts_header) catch e {
       fail Failure.lost_output("{e}")
     }
-  } else if Stderr.write(@buffer) is :failed(_) {
+
+    return
+  }
+
+  if @keeps_levels and write_stderr_yielding(@buffer) { return }
+  if Stderr.write(@buffer) is :failed(_) {
     fail Failure.lost_output("standard error can't be written")
+  }
+}
+
+// `Stderr.write` blocks every task, so a slow reader would hold up the saving of the levels too.
+// Returns false, and writes nothing, unless it's a pipe or a terminal that this user can open.
+fn write_stderr_yielding(bytes: [u8]) -> Bool {
+  {
+    if io.stat("/dev/stderr")?.kind is not some(:pipe | :char_device) { return false }
+    exec.output_to("/dev/stderr", add => add(bytes))
+    true
+  } catch e {
+    if e.reason == :denied { false } else { fail Failure.lost_output("{e}") }
   }
 }
 
@@ -180,7 +203,8 @@ fn run(options: Options) -> Bool {
   var feed = io.reader_or_stdin(options.feed?.path()) catch e { fail Failure.bad_input("{e}") }
   var kept = open_levels_file(options)
   if kept is some(file) { levels.resume(edit gauges, file.at_start) }
-  var feed_decoder = Decoder.new(gauges), output = Output { doubts_file: options.doubts?.path() }
+  var feed_decoder = Decoder.new(gauges)
+  var output = Output { doubts_file: options.doubts?.path(), keeps_levels: kept is not none }
   output.start()
 
   (_, received) = sockets.until_signal([:int, :term, :hup], time_to_stop, () => {

@@ -86,16 +86,37 @@ def test_no_run_gets_in_between_saves():
     assert run("--levels", "levels", "feed").returncode == 0
 
 
-def test_output_that_nobody_takes():
-    # Far more is written than a pipe holds.
-    Path("feed").write_text("".join(telegram(station, 845) for station in range(50000, 60000)))
-    with start("--levels", "levels", "feed") as stalled:
-        wait_until(lambda: os.path.exists("levels") and Path("levels").read_text().count("\n") > 1)
-        stalled.kill()
-        stalled.wait()
-        written = [row[:5] for row in stalled.stdout.read().splitlines()[1:] if row.endswith("yes")]
+def expect_saves_while_stalled(stream, discarded):
+    """Sends a reading and a doubt for each station, which is far more than a pipe holds."""
+    feed = "".join(telegram(station, 845)[:-3] + "?=\n" for station in range(50000, 60000))
+    Path("feed").write_text(feed)
+    Path("levels").write_text("")
+    with start("--levels", "levels", "feed", **{discarded: subprocess.DEVNULL}) as stalled:
+        try:
+            wait_until(lambda: Path("levels").read_text().count("\n") > 1)
+        finally:
+            stalled.kill()
+            stalled.wait()
+        header, *rows, _unfinished = getattr(stalled, stream).read().split("\n")
+    written = [row.split(",")[header.split(",").index("station")] for row in rows]
     saved = [row[:5] for row in Path("levels").read_text().splitlines()[1:]]
     assert saved == written[:len(saved)] and len(written) < 10000
+
+
+def test_readings_that_nobody_takes():
+    expect_saves_while_stalled("stdout", discarded="stderr")
+
+
+def test_doubts_that_nobody_takes():
+    expect_saves_while_stalled("stderr", discarded="stdout")
+
+
+def test_doubts_that_are_lost():
+    Path("feed").write_text(telegram(51201, 845)[:-3] + "?=\n")
+    reader, closed_pipe = os.pipe()
+    os.close(reader)
+    assert run("--levels", "levels", "feed", stderr=closed_pipe).returncode == 3
+    assert Path("levels").read_text() == HEADER
 
 
 def test_output_is_on_the_disk_before_the_levels():
