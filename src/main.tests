@@ -626,6 +626,22 @@ test "a folder that's absent is found out before any feed is read" with scenario
   })
 }
 
+test "a levels file that can't be read or replaced is found out before any feed is read"
+    with Fs, Disk, FileInfo, FileControl = disk_with_stations(),
+      Env = FakeEnv { arguments: ["--stations", "stations", "--levels", "kept/levels.csv"] },
+      Stdin = Line { text: good.bytes },
+      Stdout, Console = FakeStdout.new(),
+      Signals = FakeSignals.new(),
+      Log = FakeLog {} {
+  Fs.files["kept/levels.csv"] = levels.header.bytes
+  (path, mode, exit_code): (Path, Int, u8) =
+    each(("kept/levels.csv", 0o200, 2), ("kept/levels.csv", 0o444, 3), ("kept", 0o555, 3))
+  file_details.chmod(path, mode)
+  expect main() == exit_code
+  expect Stdin.read_into.calls.is_empty() and Stdout.out.is_empty()
+  expect Fs.files.get("kept/levels.csv") == levels.header.bytes
+}
+
 test "a signal leaves the levels up to date, even with a telegram open" with scenarios {
   signal: SignalKind = each(:int, :term, :hup)
   with_tool(() => {

@@ -1,6 +1,7 @@
 #!/usr/bin/env python3
 # Sends the built program a long, damaged feed from all 50,000 possible stations. Each reading must
 # be one that was sent, and each reading of an undamaged telegram with a full level must arrive.
+# Then the same feed is cut into runs that share a levels file, which have to give the same output.
 import os
 import random
 import subprocess
@@ -89,3 +90,24 @@ for row in run.stdout.splitlines()[1:]:
 
 assert not due, f"{len(due)} readings were lost, such as {min(due)}"
 assert restored > 0.8 * len(stations) * DAYS * 2 / 3, restored
+
+
+def without_line_numbers(path):
+    with open(path) as file:
+        return [row.partition(",")[2] for row in file]
+
+
+with open("feed") as file:
+    lines = file.readlines()
+between_telegrams = [at + 1 for at, line in enumerate(lines) if line.endswith("=\n")]
+cuts = [0] + sorted(rng.sample(between_telegrams, 5)) + [len(lines)]
+command = command[:3] + ["--doubts", "doubts_in_runs.csv", "--levels", "levels.csv"]
+rows = []
+for start, end in zip(cuts, cuts[1:]):
+    feed = "".join(lines[start:end])
+    part = subprocess.run(command, input=feed, capture_output=True, text=True, timeout=60)
+    assert (part.returncode, part.stderr) == (1, ""), part.stderr
+    rows += part.stdout.splitlines()[1:]
+
+assert rows == run.stdout.splitlines()[1:]
+assert without_line_numbers("doubts_in_runs.csv") == without_line_numbers("doubts.csv")
