@@ -6,9 +6,10 @@
 must only panic explicitly
 
 import cli
-import exec
+import exec { Exec }
 import file_details
 import io
+import net { Net }
 import sockets { Signals }
 import system { Stdin }
 import tasks
@@ -99,7 +100,7 @@ fn check_saved(kept: LevelsFile?) {
 
 type Output {
   doubts_file: Path?,
-  keeps_levels: Bool,
+  stderr: net.ConnId?,
   has_doubts: Bool = false,
   buffer: List<u8> = [],
 }
@@ -141,26 +142,22 @@ fn Output.write_doubts(self) {
     io.append_lines(path, @buffer, header: report.doubts_header) catch e {
       fail Failure.lost_output("{e}")
     }
-
-    return
-  }
-
-  if @keeps_levels and write_stderr_yielding(@buffer) { return }
-  if Stderr.write(@buffer) is :failed(_) {
+  } else if not @write_stderr() {
     fail Failure.lost_output("standard error can't be written")
   }
 }
 
+fn Output.write_stderr(self) -> Bool {
+  stream = @stderr else return Stderr.write(@buffer) is :done
+  Net.write(stream, @buffer) is :sent
+}
+
 // `Stderr.write` blocks every task, so a slow reader would hold up the saving of the levels too.
-// Returns false, and writes nothing, unless it's a pipe or a terminal that this user can open.
-fn write_stderr_yielding(bytes: [u8]) -> Bool {
-  {
-    if io.stat("/dev/stderr")?.kind is not some(:pipe | :char_device) { return false }
-    exec.output_to("/dev/stderr", add => add(bytes))
-    true
-  } catch e {
-    if e.reason == :denied { false } else { fail Failure.lost_output("{e}") }
-  }
+// Writes to this don't. It's none if there's no reader to wait for, or it can't be opened.
+fn open_stderr() -> net.ConnId? {
+  stream = io.stat("/dev/stderr") catch e { fail Failure.lost_output("{e}") }
+  if stream?.kind is not some(:pipe | :socket) and not Terminal.is_terminal(:error) { return none }
+  if Exec.standard_stream(:error) is :ok(conn) { conn } else { none }
 }
 
 // Reads until the feed ends or fails, or this is canceled, and writes all that has arrived by then.
@@ -204,7 +201,11 @@ fn run(options: Options) -> Bool {
   var kept = open_levels_file(options)
   if kept is some(file) { levels.resume(edit gauges, file.at_start) }
   var feed_decoder = Decoder.new(gauges)
-  var output = Output { doubts_file: options.doubts?.path(), keeps_levels: kept is not none }
+  var output = Output {
+    doubts_file: options.doubts?.path(),
+    stderr: if kept is none { none } else { open_stderr() },
+  }
+
   output.start()
 
   (_, received) = sockets.until_signal([:int, :term, :hup], time_to_stop, () => {
