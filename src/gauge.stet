@@ -42,7 +42,11 @@ pub fn Gauge.new(dialect: Dialect, daily_change: DailyChange) -> Gauge {
 }
 
 // The same station's record, as an earlier run left it.
-pub fn Gauge.resumed(self, last: LastLevel) -> Gauge { Gauge { ..self, last } }
+pub fn Gauge.resumed(self, last: LastLevel) -> Gauge {
+  claim result.last == last and result.dialect == @dialect and result.daily_change == @daily_change
+
+  Gauge { ..self, last }
+}
 
 // A short level is the remainder of the whole one, when it's divided by this.
 table short_level_modulus(dialect: Dialect) -> Int {
