@@ -23,8 +23,50 @@ Doubts go to standard error, or are added to the file that `--doubts` names:
 
 The stations file is a CSV with the columns `station` and `allowed_change_cm_per_day`. The exit code
 is 0 if nothing was doubtful, 1 if something was, 2 for a wrong option or input that can't be read,
-and 3 if output was lost. At Ctrl-C, SIGTERM or SIGHUP, it writes all that it has read, as if the
-feed had ended there, and then ends by that signal.
+and 3 if output was lost or the levels can't be saved. At Ctrl-C, SIGTERM or SIGHUP, it writes all
+that it has read, as if the feed had ended there, and then ends by that signal.
+
+## Keeping the levels from one run to the next
+By itself, each run starts with no last levels. With `--levels`, it starts from those in a file, and
+keeps that file up to date. So the daily run is:
+
+    tmp/gauges --stations stations.csv --levels levels.csv --doubts doubts.csv today.txt > today.csv
+
+The first run creates the file. It has a row for each station that has a time, in order of station,
+and the last two fields are empty if the level was forgotten:
+
+    station,time,level_m,checked
+    41001,2027-01-07T00:30:00Z,9.147,yes
+    51201,2027-01-08T00:00:00Z,10.120,no
+    61301,2027-01-08T00:00:00Z,,
+
+These count just as if the run had remembered them, but the allowed changes always come from today's
+stations file. The row of a station that's no longer listed is kept.
+
+**To enter a level by hand,** wait until no run is using the file. Then change the station's row, or
+add one anywhere if it has none. If 61301 telephones 9.5 m for 07:00 on the 9th, its row becomes:
+
+    61301,2027-01-09T00:00:00Z,9.5,yes
+
+The time is in UTC, in just that form. The level is in meters, with up to three decimals. It's
+rounded to the nearest step of the station's dialect, and a tie goes to the higher level. Mark it
+`no` if the levels that are restored from it should count as unchecked.
+
+The reader exits with 2, before it reads any feed or changes the file, if:
+- The file is bad, and then it names the line. That's a missing column, a station that's there twice
+  or is in no country, a wrong time, level or mark, a level that the dialect couldn't send in full,
+  or a level or a mark without the other.
+- The file can't be read, or is in use by another run.
+- It's also the feed, the stations file, the doubts file or where the output is redirected.
+
+The file is saved as a run starts, every second while levels change, and when the feed ends or fails
+or a signal comes. Each save replaces it whole, so its folder has to be writable. It holds nothing
+from a telegram until all of that telegram's readings and doubts are written. So after lost output,
+a kill or a power failure it may be behind the output, but not ahead.
+
+Output that's redirected to a file is synced before each save, if the reader's user may read that
+file, so a slow disk can delay a save. Output to a pipe counts as written once the pipe has it.
+Keeping that through a power failure is up to the program that reads it.
 
 ## A telegram
 
@@ -126,6 +168,10 @@ src/rules/decoder.stet states most of them.
   sum is wrong, as it is if one group turns into another number. A reading is marked as checked just
   when its telegram is whole, and any level that it was restored from was checked too.
 - **Numbers.** A conversion is the nearest thousandth by its unit's factor.
+- **Saved levels.** Once the levels file is read, each listed station gets its own saved level and
+  keeps today's allowed change. A number of millimeters is rounded to the nearest step, with a tie
+  going up, and refused just when the dialect couldn't send that. Any level comes back the same
+  from the millimeters that are saved for it.
 - **No crash.** No word makes the decoder panic or hang. No feed makes an index, a sum or a
   conversion in this program fail, apart from counting past 2^63.
 
@@ -138,7 +184,11 @@ be checked.
   five digits as their value, and `////` as 9999, are proved.
 - **The tables and times.** The proofs use the program's own call signs, state tables, signs, units
   and factors, and its way of reading a heading's time. Tests say that those are right.
-- **Reading the stations file,** though it's proved that each station starts with no last level.
+- **Reading the stations file,** though it's proved that it gives no station a last level.
+- **The levels file.** That covers its text, its refusals and its lock, when it's saved, and that
+  cutting a feed into runs changes nothing. Simulated kills, power failures and disk faults leave it
+  whole and not ahead of the output. A script stalls real pipes, and where strace can run, checks
+  that the output is synced first.
 - **Writing.** Each reading and doubt gets one row, however the feed is cut into reads, and even if
   it then fails or a signal comes. Just the helper that writes a value is proved to write nothing
   for a missing one.
@@ -153,8 +203,11 @@ words, and with each cut of a full telegram, every value has to be a reading or 
 model follows the stations' last levels, and adding a late level may change no other. If the whole
 telegrams are in order, no checked reading may change when the damaged ones are taken away. In any
 order, it has to be one that the whole telegrams give from one of them onward. A script sends
-300,000 telegrams from 50,000 stations through the built program, with a tenth of them damaged.
+300,000 telegrams from 50,000 stations through the built program, with a tenth of them damaged, and
+then again in six runs that share a levels file.
 
 The built program's speed and memory were measured by hand. Twelve million such telegrams (880 MB)
 take 5 to 8 seconds on one core, or 13 to 18 with `--doubts`, which syncs its file as it goes.
-Memory stays under 15 MB, even when the feed is hundreds of megabytes of noise.
+Memory stays under 15 MB, even when the feed is hundreds of megabytes of noise. With `--levels`
+and 50,000 stations it's about 16 MB, and a run takes about a tenth longer, or up to a third if its
+3 GB of output go to a file and have to be synced.
