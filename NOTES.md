@@ -59,3 +59,5 @@ None.
   error goes to.
 - If the levels file can't be written during a run, the reader writes all that it has read and
   stops. It exits with 3, even if the feed has failed or a signal has come.
+- A level's five seconds begin once the whole piece of the feed that it came in, of up to 64 KB, has
+  been written. If nobody takes the rest of that output, the level isn't saved until someone does.

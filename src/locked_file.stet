@@ -1,8 +1,8 @@
 // A file that one run holds against all others, even while it replaces it.
 //
-// The lock is on the file itself, so it holds whichever name or link another run uses, and it ends
-// with the process. `io.save` would put an unlocked file in its place, so this takes the same steps
-// but locks the new file before it gets the name.
+// The lock is on the file itself, so it holds even against a run that comes by a symbolic link. It
+// ends with the process. `io.save` would put an unlocked file in its place, so this takes the same
+// steps, but locks the new file before it gets the name.
 import file_details
 import io
 import system { Disk }
