@@ -1,7 +1,12 @@
 # Notes
 
 ## Open questions
-None.
+- **Should a damaged telegram that may have lost its rain group get an implied zero?** No rain group
+  arrived, so the ticket's words could be read to give one. But it may have rained, and rule 3
+  forbids that zero. So it gets no rain row, and its damage is listed as before.
+- **Does any marked Cambodian station send evaporation on a dry day?** With the rain group left out,
+  that dialect's evaporation is read as rain, as it always was, and nothing in the telegram shows
+  it. Such a station has to send `00000` first.
 
 ## Rules that must always hold
 1. A garbled or dropped group never puts another value under the wrong measurement. A second,
@@ -18,8 +23,14 @@ None.
 10. Cutting a feed between telegrams into runs that share a levels file changes no reading, mark or
     doubt, apart from line numbers.
 11. However the reader is stopped, the levels file is whole, and never ahead of the output.
+12. Marking a station with `rain_left_out_if_dry` only adds implied rain. Every other reading, every
+    doubt and every saved level is the same as without the mark.
+13. No telegram gives two rain readings, and a station that isn't marked never gets an implied one.
 
 ## Other rules
+- A marked station's telegram gets an implied zero just when it's read and can't have been sent with
+  a rain group. A damaged one gets it too, if none of its lost or unsure groups could be the rain.
+- The mark is exactly `yes`, `no` or empty, in small letters and with no spaces around it.
 - The allowed change is per day: it's the daily one times the days since the last level, before or
   after it. Part of a day counts as a whole one, and so does no time at all.
 - Without `--levels`, last levels don't outlive a run, and nor do the stations' times. After a
