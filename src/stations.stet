@@ -1,4 +1,5 @@
-// The list of stations, which gives each one's allowed change.
+// The list of stations, which gives each one's allowed change, and whether it leaves out a dry
+// day's rain.
 import csv
 import ./dialects { Dialect }
 import ./gauge { DailyChange, Gauge }
@@ -14,7 +15,13 @@ pub fn dialect_of(station: Station) -> Dialect {
   Dialect.all[first_digit(station) - 4]
 }
 
-data Entry { station: Station, allowed_change_cm_per_day: DailyChange }
+type Answer = yes | no
+
+data Entry {
+  station: Station,
+  allowed_change_cm_per_day: DailyChange,
+  rain_left_out_if_dry: Answer?,
+}
 
 Entry is csv.Csv
 
@@ -35,9 +42,14 @@ pub fn parse(text: Str) -> Gauges {
   }
 
   var gauges: Gauges = Map()
-  for entry in csv.decode<Entry>(text, ',') {
+  options = csv.RecordOptions { allow_missing: ["rain_left_out_if_dry"] }
+  for entry in csv.decode<Entry>(text, ',', options) {
     if gauges.has(entry.station) { fail ListedTwice { station: entry.station } }
-    gauges[entry.station] = Gauge.new(dialect_of(entry.station), entry.allowed_change_cm_per_day)
+    gauges[entry.station] = Gauge.new(
+      dialect_of(entry.station),
+      entry.allowed_change_cm_per_day,
+      omits_dry_rain: entry.rain_left_out_if_dry == :yes,
+    )
   }
 
   gauges

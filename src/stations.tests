@@ -22,3 +22,20 @@ test "a wrong number is refused, and an allowed change has no default" {
 test "an empty file isn't a list of stations" {
   expect parse(each("", "station\n51201\n", "51201,50\n")) fails
 }
+
+const header_with_mark = "station,allowed_change_cm_per_day,rain_left_out_if_dry\n"
+
+test "only yes marks a station as leaving out a dry day's rain" {
+  gauges = parse(header_with_mark + "51201,50,yes\n51202,50,no\n51203,50,\n51204,50,\"\"\n")
+  expect gauges.values().map(record => record.omits_dry_rain) == [true, false, false, false]
+  expect parse(header + "51201,50\n").get(51_201)?.omits_dry_rain == false
+}
+
+test "any other mark is refused by its column and line" {
+  mark = each("true", "false", "1", "0", "y", "Yes", "NO", " yes", "no ", " ", "none", "null")
+  expect parse(header_with_mark + "51201,50,yes\n51202,50,{mark}\n") fails csv.RecordError {
+    column: "rain_left_out_if_dry",
+    line: 3,
+    ..,
+  }
+}
