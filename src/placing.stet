@@ -89,7 +89,11 @@ type Grid = [[Kinds; max_groups + 1]; max_groups + 1]
 pub type Placing {
   possible: [Kinds; max_groups] = [0; max_groups],
   pub readonly may_precede_gap: [Bool; max_groups] = [false; max_groups],
+  // The kinds that the telegram could have been sent with, even in groups that were dropped.
+  sent: Kinds = only(:heading),
 }
+
+pub fn Placing.may_have(self, kind: Kind) -> Bool { has(@sent, kind) }
 
 // Returns the kind of the group at this index, or none if it could be one of several.
 pub fn Placing.kind(self, index: Index) -> Kind? {
@@ -163,6 +167,7 @@ fn place_whole(dialect: Dialect, clues: [Clue]) -> Placing? {
     if kinds == 0 { return none }
     spec so_far = so_far + [whole_group(so_far, dialect, clue)]
     placing.possible[at] = kinds
+    placing.sent |= kinds
   }
 
   prove every body: List<Sent> {
@@ -196,7 +201,8 @@ fn place_damaged(dialect: Dialect, clues: [Clue], dropped: Count) -> Placing? {
   if not has(viable[0][0], :heading) { return none }
   proof can_be_finished([], dialect, clues, dropped, viable, 0, 0)
   reached = reached_kinds(table, clues, dropped)
-  placing = combine(reached, viable, table, clues, dropped)
+  var placing = combine(reached, viable, table, clues, dropped)
+  placing.sent = kinds_on_any_way(reached, viable, clues.size, dropped)
   prove every body: List<Sent> {
     if could_leave(body, dialect, clues, dropped) { is_right(placing, body) }
   } by {
@@ -245,6 +251,16 @@ fn combine(reached: Grid, viable: Grid, table: Table, clues: [Clue], dropped: Co
   }
 
   placing
+}
+
+// A kind is on some way through the table if there's a place where it's both reached and viable.
+fn kinds_on_any_way(reached: Grid, viable: Grid, size: Count, dropped: Count) -> Kinds {
+  var kinds: Kinds = 0
+  for gone in 0..dropped + 1 {
+    for at in 0..size + 1 { kinds |= reached[gone][at] & viable[gone][at] }
+  }
+
+  kinds
 }
 
 // The kinds that can be reached from the heading.
