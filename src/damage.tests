@@ -13,6 +13,7 @@ data Fact { station: Int, time: Moment, measurement: Measurement, value: Int? }
 fn fact(reading: Reading) -> Fact {
   value: Int? = match reading.value {
     :observed(number) | :restored(number) => number
+    :implied => 0
     :missing => none
   }
 

@@ -112,9 +112,17 @@ fn Telegram.decode(self, edit gauges: Gauges, edit found: Findings) {
 
   @read_body(opened, places, edit station_gauge, edit found)
   spec of_body = added(found, old found)
+  if station_gauge.omits_dry_rain { imply_dry_day(opened, places, edit found) }
   @list_other_damage(opened, edit found)
   prove added(found, old found) == Added { ..of_body, doubts: of_body.doubts + @other_doubts() }
   proof is_read(self, old gauges, gauges, of_body)
+}
+
+// A rain group that may have been lost on the way wasn't left out, so it implies nothing.
+fn imply_dry_day(opened: Envelope, places: Placing, edit found: Findings) {
+  if places.may_have(:rain) { return }
+  Envelope { station, time, is_checked, .. } = opened
+  found.readings.push(Reading { station, time, measurement: :rain, value: :implied, is_checked })
 }
 
 fn Telegram.list_other_damage(self, opened: Envelope, edit found: Findings) {

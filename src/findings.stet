@@ -5,8 +5,9 @@ import ./stations { Station }
 import ./units { Measurement, Thousandths }
 import ./words { Word }
 
-// A missing reading holds no number, so it can't be mistaken for one.
-pub type Value = observed(Thousandths) | restored(Thousandths) | missing
+// A missing reading holds no number, so it can't be mistaken for one. An implied one is the zero
+// that a station means by leaving out its rain group.
+pub type Value = observed(Thousandths) | restored(Thousandths) | implied | missing
 
 pub data Reading {
   station: Station,

@@ -210,16 +210,25 @@ test "README.md's example" with scenarios {
   })
 }
 
-// Runs a feed from a Lao station that's allowed 150 cm a day, and a Thai one that's allowed 40.
-fn expect_levels(feed: Str, readings: Str, doubts: Str = "") {
+fn expect_findings(stations_file: Str, feed: Str, readings: Str, doubts: Str = "") {
   with_tool(() => {
-    write_file("stations", "station,allowed_change_cm_per_day\n51201,150\n61301,40\n")
+    write_file("stations", stations_file)
     expect run_command("--stations stations", input: feed) == CommandResult {
       exit_code: if doubts.is_empty() { 0 } else { 1 },
       stdout: "{report.readings_header}{readings}\n",
       stderr: if doubts.is_empty() { "" } else { "{report.doubts_header}{doubts}\n" },
     }
   })
+}
+
+// Runs a feed from a Lao station that's allowed 150 cm a day, and a Thai one that's allowed 40.
+fn expect_levels(feed: Str, readings: Str, doubts: Str = "") {
+  expect_findings(
+    "station,allowed_change_cm_per_day\n51201,150\n61301,40\n",
+    feed,
+    readings,
+    doubts,
+  )
 }
 
 test "a repeated telegram doesn't hide a flood" with scenarios {
@@ -830,5 +839,177 @@ test "whatever fails during a live feed, the levels file is whole and not ahead"
       expect saved == levels.header + "51201,2027-01-08T00:00:00Z,,\n"
       expect read_file("doubts") == report.doubts_header + "2,20200,51201,no_level_fits\n"
     }
+  })
+}
+
+const marked_stations = """
+  station,allowed_change_cm_per_day,rain_left_out_if_dry
+  41001,40,yes
+  51201,40,yes
+  61301,40,yes
+  71401,40,yes
+  81501,40,yes
+  """
+
+// Runs a feed from five stations that leave out a dry day's rain.
+fn expect_rain(feed: Str, readings: Str, doubts: Str = "") {
+  expect_findings(marked_stations, feed, readings, doubts)
+}
+
+test "only a marked station's dry day gets an implied zero" with scenarios {
+  stations_file = """
+    rain_left_out_if_dry,station,allowed_change_cm_per_day
+    yes,51201,50
+    no,51202,50
+    ,51203,50
+    """
+  feed = """
+    LAO 01027 51201 07072 10995 33120 51201 07072 61688=
+    LAO 01027 51202 07071 10410 51202 07071 27983=
+    LAO 01027 51203 07071 10233 51203 07071 27808=
+    """
+  readings = """
+    51201,2027-01-07T00:00:00Z,level,9.950,m,observed,yes
+    51201,2027-01-07T00:00:00Z,discharge,3120.000,m3/s,observed,yes
+    51201,2027-01-07T00:00:00Z,rain,0.000,mm,implied,yes
+    51202,2027-01-07T00:00:00Z,level,4.100,m,observed,yes
+    51203,2027-01-07T00:00:00Z,level,2.330,m,observed,yes
+    """
+  expect_findings(stations_file, feed, readings)
+}
+
+test "an implied zero comes after its telegram's other readings, in every dialect" with scenarios {
+  feed = """
+    MMR 01027 41001 07074 11000 30010 66666 40860 41001 07074 45713=
+    LAO 01027 51201 07073 10995 99999 20042 51201 07073 48611=
+    THA 01570 61301 07073 30285 55555 10730 61301 07073 34888=
+    KHM 01027 71401 07072 00640 30250 71401 07072 88863=
+    VNM 01027 81501 07073 20620 88888 50301 81501 07073 37984=
+    """
+  readings = """
+    41001,2027-01-07T00:30:00Z,level,3.048,m,observed,yes
+    41001,2027-01-07T00:30:00Z,discharge,28.317,m3/s,observed,yes
+    41001,2027-01-07T00:30:00Z,air_temperature,30.000,degC,observed,yes
+    41001,2027-01-07T00:30:00Z,rain,0.000,mm,implied,yes
+    51201,2027-01-07T00:00:00Z,level,9.950,m,observed,yes
+    51201,2027-01-07T00:00:00Z,evaporation,4.200,mm,observed,yes
+    51201,2027-01-07T00:00:00Z,rain,0.000,mm,implied,yes
+    61301,2027-01-07T00:00:00Z,air_temperature,28.500,degC,observed,yes
+    61301,2027-01-07T00:00:00Z,level,7.300,m,observed,yes
+    61301,2027-01-07T00:00:00Z,rain,0.000,mm,implied,yes
+    71401,2027-01-07T00:00:00Z,level,6.400,m,observed,yes
+    71401,2027-01-07T00:00:00Z,water_temperature,25.000,degC,observed,yes
+    71401,2027-01-07T00:00:00Z,rain,0.000,mm,implied,yes
+    81501,2027-01-07T00:00:00Z,level,1.200,m,observed,yes
+    81501,2027-01-07T00:00:00Z,air_temperature,30.100,degC,observed,yes
+    81501,2027-01-07T00:00:00Z,rain,0.000,mm,implied,yes
+    """
+  expect_rain(feed, readings)
+}
+
+test "a marked station's rain group is read as any other's" with scenarios {
+  feed = """
+    MMR 01027 41001 07072 66666 30050 41001 07072 93889=
+    LAO 01027 51201 07073 10995 99999 10000 51201 07073 38569=
+    THA 01570 61301 07073 10125 55555 10730 61301 07073 14728=
+    KHM 01027 71401 07072 77777 00012 71401 07072 35762=
+    VNM 01027 81501 07072 88888 20003 81501 07072 87064=
+    """
+  readings = """
+    41001,2027-01-07T00:30:00Z,rain,12.700,mm,observed,yes
+    51201,2027-01-07T00:00:00Z,level,9.950,m,observed,yes
+    51201,2027-01-07T00:00:00Z,rain,0.000,mm,observed,yes
+    61301,2027-01-07T00:00:00Z,rain,12.500,mm,observed,yes
+    61301,2027-01-07T00:00:00Z,level,7.300,m,observed,yes
+    71401,2027-01-07T00:00:00Z,rain,12.000,mm,observed,yes
+    81501,2027-01-07T00:00:00Z,rain,0.300,mm,observed,yes
+    """
+  expect_rain(feed, readings)
+}
+
+test "an empty body or section implies a dry day, even with no end sign" with scenarios {
+  feed = """
+    LAO 01027 51201 07070 51201 07070 17569=
+    KHM 01027 71401 07071 77777 71401 07071 35748=
+    THA 01570 61301 07072 55555 10730 61301 07072 04601
+    """
+  readings = """
+    51201,2027-01-07T00:00:00Z,rain,0.000,mm,implied,yes
+    71401,2027-01-07T00:00:00Z,rain,0.000,mm,implied,yes
+    61301,2027-01-07T00:00:00Z,level,7.300,m,observed,yes
+    61301,2027-01-07T00:00:00Z,rain,0.000,mm,implied,yes
+    """
+  expect_rain(feed, readings)
+}
+
+test "an implied zero has its telegram's own mark, even if that's late or repeated" with scenarios {
+  feed = """
+    LAO 01027 51201 08071 20012 51201 08071 39583=
+    LAO 01027 51201 08071 20012 51201 08071 39583=
+    LAO 01027 51201 06071 10980 51201 06071 26551=
+    """
+  readings = """
+    51201,2027-01-08T00:00:00Z,level,10.120,m,restored,no
+    51201,2027-01-08T00:00:00Z,rain,0.000,mm,implied,yes
+    51201,2027-01-08T00:00:00Z,level,10.120,m,restored,no
+    51201,2027-01-08T00:00:00Z,rain,0.000,mm,implied,yes
+    51201,2027-01-06T00:00:00Z,level,9.800,m,observed,yes
+    51201,2027-01-06T00:00:00Z,rain,0.000,mm,implied,yes
+
+    """
+  with_tool(() => {
+    write_file("stations", marked_stations)
+    write_file("levels.csv", levels.header + "51201,2027-01-07T00:00:00Z,9.950,no\n")
+    expect run_command(with_levels, input: feed)
+      == CommandResult { stdout: report.readings_header + readings }
+    expect read_file("levels.csv") == levels.header + "51201,2027-01-08T00:00:00Z,10.120,no\n"
+  })
+}
+
+test "a refused telegram implies nothing, but one with a doubtful level does" with scenarios {
+  feed = """
+    LAO 01027 51201 06071 10995 51201 06071 26567=
+    LAO 01027 51201 07072 33120 10995 51201 07072 61688=
+    LAO 01027 51299 07071 10995 51299 07071 28762=
+    LAO 01027 51201 08071 20012 51201 08071 39583=
+    """
+  with_tool(() => {
+    write_file("stations", marked_stations)
+    run = run_command("--stations stations", input: feed)
+    expect run.exit_code == 1 and run.stderr.ends_with("4,20012,51201,no_last_level\n")
+    expect run.stdout
+      == report.readings_header + "51201,2027-01-08T00:00:00Z,rain,0.000,mm,implied,yes\n"
+  })
+}
+
+test "a damaged telegram implies an unchecked zero, unless it may have lost its rain"
+    with scenarios {
+  feed = """
+    LAO 01027 51201 07072 10995 33?20 51201 07072 61688=
+    LAO 01027 51201 08073 10995 99999 10?25 51201 08073 40694=
+    """
+  readings = """
+    51201,2027-01-07T00:00:00Z,level,9.950,m,observed,no
+    51201,2027-01-07T00:00:00Z,rain,0.000,mm,implied,no
+    51201,2027-01-08T00:00:00Z,level,9.950,m,observed,no
+    """
+  expect_rain(feed, readings, doubts: "1,33?20,51201,garbled\n2,10?25,51201,garbled")
+}
+
+test "a stations file with a wrong mark is refused by its column and line" with scenarios {
+  stations_file = """
+    station,allowed_change_cm_per_day,rain_left_out_if_dry
+    51201,50,yes
+    51202,50,true
+    """
+  with_tool(() => {
+    write_file("stations", stations_file)
+    expect run_command(
+      "--stations stations",
+      input: "LAO 01027 51201 07071 10995 51201 07071 28566=",
+    )
+      == refusal(
+        "stations: rain_left_out_if_dry: must be one of the allowed values (yes, no), on line 3"
+      )
   })
 }

@@ -31,6 +31,7 @@ pub fn add_readings(edit out: List<u8>, readings: [Reading]) {
 table status_cell(value: Value) -> Str {
   :observed(_) => ",observed,"
   :restored(_) => ",restored,"
+  :implied     => ",implied,"
   :missing     => ",missing,"
 }
 
@@ -40,6 +41,7 @@ fn add_value(edit out: List<u8>, value: Value) {
 
   match value {
     :observed(number) | :restored(number) => add_thousandths(edit out, number)
+    :implied => add_thousandths(edit out, 0)
     :missing => {}
   }
 }

@@ -60,6 +60,7 @@ test "each reading has one row, with its own station, time, measurement and valu
     (number, status): (Text, Str) = match reading.value {
       :observed(n) => ((F64(n) / 1000.0).to_fixed(3), "observed")
       :restored(n) => ((F64(n) / 1000.0).to_fixed(3), "restored")
+      :implied => ("0.000", "implied")
       :missing => ("", "missing")
     }
 

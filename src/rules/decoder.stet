@@ -85,6 +85,7 @@ spec fn is_value_of(
 ) -> Bool {
   match value {
     :missing => digits == 9999
+    :implied => false
     :observed(number) => digits != 9999 and kind != :short_level and number == unit.convert(digits)
     :restored(number) => digits != 9999 and kind == :short_level and any level: Level {
       record.is_only_fit(level, digits, time) and number == unit.convert(level)
