@@ -20,7 +20,8 @@ fn fact(reading: Reading) -> Fact {
   Fact { station: reading.station, time: reading.time, measurement: reading.measurement, value }
 }
 
-data Sent { text: Text, facts: List<Fact> }
+// `dry_day` has the zero that's implied if the station is marked and the body has no rain group.
+data Sent { text: Text, facts: List<Fact>, dry_day: List<Fact> }
 
 // No two kinds of group, stations or days have the same value, so one that has moved will show.
 fn send(station: Int, body: [(Int, Kind)], day: Int) -> Sent {
@@ -50,7 +51,14 @@ fn send(station: Int, body: [(Int, Kind)], day: Int) -> Sent {
     facts.push(Fact { station, time, measurement, value })
   }
 
-  Sent { text: telegram(station, groups.join(" "), day: day), facts }
+  has_rain = body.any(group => group.1 == :rain)
+  dry_day: List<Fact> = if has_rain {
+    []
+  } else {
+    [Fact { station, time, measurement: :rain, value: 0 }]
+  }
+
+  Sent { text: telegram(station, groups.join(" "), day: day), facts, dry_day }
 }
 
 // One telegram that gives a station's level, the one to be damaged, and one from a neighbor.
@@ -131,6 +139,30 @@ fn accounts_for_each_word(feed: [u8]) -> Bool {
   values == found.readings.size and not is_lost.has(true)
 }
 
+// The same stations. All but the neighbor, 51202, leave out a dry day's rain.
+const marked_gauges = stations.parse("""
+  station,allowed_change_cm_per_day,rain_left_out_if_dry
+  41001,50,yes
+  51201,50,yes
+  51202,50,no
+  61301,30,yes
+  71401,50,yes
+  81501,30,yes
+  """)
+
+// Marking the stations changes no reading, doubt or last level. It adds a zero to the middle
+// telegram at most, and never if that was sent with a rain group, even one that was missing.
+fn Scene.implies_nothing_false(self, feed: [u8]) -> Bool {
+  var plain = Decoder.new(gauges), marked = Decoder.new(marked_gauges)
+  expected = samples.decode_with(edit plain, feed)
+  var found = samples.decode_with(edit marked, feed)
+  implied = found.readings.filter(reading => reading.value == :implied)
+  found.readings.retain(reading => reading.value != :implied)
+  found == expected
+    and marked.gauges.all((station, record) => plain.gauges.get(station)?.last == record.last)
+    and (implied.is_empty() or implied.map(reading => fact(reading)) == @middle.dry_day)
+}
+
 // Nothing is false. If anything's lost there's a doubt, unless a telegram has left no trace at all.
 fn Scene.survives(self, feed: [u8]) -> Bool {
   found = decode(feed)
@@ -140,6 +172,7 @@ fn Scene.survives(self, feed: [u8]) -> Bool {
     and (found.readings.size == truth.size or not found.doubts.is_empty() or has_vanished)
     and Set.of(found.readings.map(reading => fact(reading))).size == found.readings.size
     and accounts_for_each_word(feed)
+    and @implies_nothing_false(feed)
 }
 
 // The same, and the telegrams on each side are read in full.
@@ -153,6 +186,16 @@ test "every body of every dialect is read exactly" {
   for scene in scenes(each(Dialect.all)) {
     found = decode(scene.feed())
     expect found.readings.map(reading => fact(reading)) == scene.facts()
+    expect found.doubts.is_empty()
+  }
+}
+
+test "every body with no rain group implies a dry day, if its station is marked" {
+  for scene in scenes(each(Dialect.all)) {
+    var feed_decoder = Decoder.new(marked_gauges)
+    found = samples.decode_with(edit feed_decoder, scene.feed())
+    expect found.readings.map(reading => fact(reading))
+      == scene.first.facts + scene.middle.facts + scene.middle.dry_day + scene.last.facts
     expect found.doubts.is_empty()
   }
 }
@@ -233,6 +276,18 @@ test "wherever the line goes dead and comes back, nothing false is reported" {
       for to in from + 1..feed.size {
         cut = feed[..from] + feed[to..]
         for reading in decode(cut).readings { expect truth.has(fact(reading)) }
+      }
+    }
+  }
+}
+
+test "wherever the line goes dead in a marked station's telegram, no rain turns into a zero" {
+  set_time_limit(120s)
+  for scene in scenes(each(Dialect.all)) {
+    sent = scene.middle.text
+    for from in 0..sent.size {
+      for to in from + 1..=sent.size {
+        expect scene.implies_nothing_false(sent[..from] + sent[to..])
       }
     }
   }
