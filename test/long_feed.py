@@ -2,6 +2,7 @@
 # Sends the built program a long, damaged feed from all 50,000 possible stations. Each reading must
 # be one that was sent, and each reading of an undamaged telegram with a full level must arrive.
 # Then the same feed is cut into runs that share a levels file, which have to give the same output.
+# Last, half of the stations are marked as leaving out a dry day's rain, and dry days are added.
 import os
 import random
 import subprocess
@@ -40,6 +41,18 @@ def body_of(country, level, is_short):
                     "rain": F(rain, 10), "air_temperature": F(warmth, 10)}
 
 
+def telegram(station, day, body):
+    country = station // 10000
+    repeated = [station, day * 1000 + 70 + len(body)]
+    groups = [1570 if country == 6 else 1027] + repeated + body + repeated
+    groups.append(sum(groups) % 100000)
+    return f"{CALL_SIGNS[country]} {' '.join(f'{group:05}' for group in groups)}="
+
+
+def time_of(station, day):
+    return f"2027-01-{day:02}T00:{'30' if station // 10000 == 4 else '00'}:00Z"
+
+
 def damaged(text):
     at = rng.randrange(len(text))
     return rng.choice([
@@ -62,16 +75,12 @@ with open("feed", "w") as file:
             levels[station] += rng.randint(-20, 20)
             is_short = day % 3 != 1
             body, readings = body_of(country, levels[station], is_short)
-            repeated = [station, day * 1000 + 70 + len(body)]
-            groups = [1570 if country == 6 else 1027] + repeated + body + repeated
-            groups.append(sum(groups) % 100000)
-            text = f"{CALL_SIGNS[country]} {' '.join(f'{group:05}' for group in groups)}="
+            text = telegram(station, day, body)
             is_damaged = rng.random() < 0.1
             file.write((damaged(text) if is_damaged else text) + "\n")
 
-            time = f"2027-01-{day:02}T00:{'30' if country == 4 else '00'}:00Z"
             for measurement, value in readings.items():
-                key = (str(station), time, measurement)
+                key = (str(station), time_of(station, day), measurement)
                 sent[key] = None if value is None else round(value * 1000)
                 if not is_damaged and not (is_short and measurement == "level"):
                     due.add(key)
@@ -111,3 +120,29 @@ for start, end in zip(cuts, cuts[1:]):
 
 assert rows == run.stdout.splitlines()[1:]
 assert without_line_numbers("doubts_in_runs.csv") == without_line_numbers("doubts.csv")
+
+
+def run_with_marks(name, mark_of):
+    """Returns the readings, the doubts and the saved levels."""
+    with open(f"{name}.csv", "w") as file:
+        file.write("station,allowed_change_cm_per_day,rain_left_out_if_dry\n")
+        file.writelines(f"{station},20,{mark_of(station)}\n" for station in stations)
+    command = [os.environ["PROGRAM"], "--stations", f"{name}.csv", "--levels", f"{name}_levels.csv"]
+    run = subprocess.run(command + ["feed"], capture_output=True, text=True, timeout=60)
+    assert run.returncode == 1, run.returncode
+    with open(f"{name}_levels.csv") as file:
+        return run.stdout.splitlines(), run.stderr, file.read()
+
+
+# Each telegram so far was sent with a rain group. So however it was damaged, it implies nothing.
+zeros = []
+with open("feed", "a") as file:
+    for station in stations:
+        file.write(telegram(station, DAYS + 1, []) + "\n")
+        if station % 2 == 0:
+            zeros.append(f"{station},{time_of(station, DAYS + 1)},rain,0.000,mm,implied,yes")
+
+readings, doubts, saved = run_with_marks("unmarked", lambda station: "")
+marked = run_with_marks("marked", lambda station: "no" if station % 2 else "yes")
+assert readings == run.stdout.splitlines()
+assert marked == (readings + zeros, doubts, saved)
