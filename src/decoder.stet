@@ -110,12 +110,17 @@ fn Telegram.decode(self, edit gauges: Gauges, edit found: Findings) {
   places = placing.place(@dialect, clues[..body.size], opened.dropped)
     else return @refuse(:not_in_table, station, edit found)
 
+  spec record = station_gauge
   @read_body(opened, places, edit station_gauge, edit found)
   spec of_body = added(found, old found)
   if station_gauge.omits_dry_rain { imply_dry_day(opened, places, edit found) }
   @list_other_damage(opened, edit found)
-  prove added(found, old found) == Added { ..of_body, doubts: of_body.doubts + @other_doubts() }
-  proof is_read(self, old gauges, gauges, of_body)
+  prove added(found, old found) == Added {
+    readings: of_body.readings + @implied_rain(record),
+    doubts: of_body.doubts + @other_doubts(),
+  }
+
+  proof is_read(self, old gauges, gauges, record, of_body)
 }
 
 // A rain group that may have been lost on the way wasn't left out, so it implies nothing.

@@ -55,8 +55,20 @@ fn after(kinds: Kinds, by: Moves) -> Kinds {
     if has(kinds, from) and has(by[Int(from)], to) { has(result, to) }
   }
 
+  claim every to: Kind {
+    if has(result, to) {
+      any from: Kind { has(kinds, from) and has(by[Int(from)], to) }
+    }
+  }
+
   var found: Kinds = 0
   for kind in 0..kind_count {
+    invariant every to: Kind {
+      has(found, to) == any from: Kind {
+        Int(from) < kind and has(kinds, from) and has(by[Int(from)], to)
+      }
+    }
+
     found |= if kinds & (u16(1) << kind) != 0 { by[kind] } else { 0 }
   }
 
@@ -122,6 +134,9 @@ pub fn place(dialect: Dialect, clues: [Clue], dropped: Count) -> Placing? {
     is_certain(placing, clues.size)
   }
 
+  // It may have a kind just when some body that could have been sent has it.
+  claim if result is some(placing) { knows_kinds(placing, dialect, clues, dropped) }
+
   if dropped == 0 and not clues.has(unreadable) {
     place_whole(dialect, clues)
   } else {
@@ -141,16 +156,25 @@ fn place_whole(dialect: Dialect, clues: [Clue]) -> Placing? {
     is_possible(dialect, clues, 0) and is_certain(placing, clues.size)
   }
 
+  claim if result is some(placing) { knows_kinds(placing, dialect, clues, 0) }
+
   var placing = Placing {}, kinds = only(:heading)
   spec var so_far: [Sent] = []
   for at, clue in clues {
     invariant could_leave(so_far, dialect, clues[..at], 0)
       and kinds == only(kind_before(so_far, at))
     invariant every done in 0..at { placing.possible[done].count_ones() == 1 }
+    invariant every kind: Kind { placing.may_have(kind) == includes(so_far, kind) }
     invariant every body: List<Sent> {
       if is_whole(body, dialect, clues) {
         kinds == only(kind_before(body, at))
           and every done in 0..at { has(placing.possible[done], body[done].kind) }
+      }
+    }
+
+    invariant every body: List<Sent> {
+      if is_whole(body, dialect, clues) {
+        every done in 0..at { body[done].kind == so_far[done].kind }
       }
     }
 
@@ -165,6 +189,7 @@ fn place_whole(dialect: Dialect, clues: [Clue]) -> Placing? {
     proof whole_step(so_far, dialect, clues, at)
     kinds = tables[Int(dialect)][clue][kinds.trailing_zeros()]
     if kinds == 0 { return none }
+    proof includes_one_more(so_far, whole_group(so_far, dialect, clue), placing.sent)
     spec so_far = so_far + [whole_group(so_far, dialect, clue)]
     placing.possible[at] = kinds
     placing.sent |= kinds
@@ -189,6 +214,7 @@ fn place_damaged(dialect: Dialect, clues: [Clue], dropped: Count) -> Placing? {
   }
 
   claim if result is not none { is_possible(dialect, clues, dropped) }
+  claim if result is some(placing) { knows_kinds(placing, dialect, clues, dropped) }
 
   table = tables[Int(dialect)]
   viable = viable_kinds(table, clues, dropped)
@@ -203,6 +229,12 @@ fn place_damaged(dialect: Dialect, clues: [Clue], dropped: Count) -> Placing? {
   reached = reached_kinds(table, clues, dropped)
   var placing = combine(reached, viable, table, clues, dropped)
   placing.sent = kinds_on_any_way(reached, viable, clues.size, dropped)
+  prove every kind: Kind {
+    placing.may_have(kind) == could_have(dialect, clues, dropped, kind)
+  } by {
+    is_on_some_way(dialect, clues, dropped, reached, viable, kind)
+  }
+
   prove every body: List<Sent> {
     if could_leave(body, dialect, clues, dropped) { is_right(placing, body) }
   } by {
@@ -255,6 +287,10 @@ fn combine(reached: Grid, viable: Grid, table: Table, clues: [Clue], dropped: Co
 
 // A kind is on some way through the table if there's a place where it's both reached and viable.
 fn kinds_on_any_way(reached: Grid, viable: Grid, size: Count, dropped: Count) -> Kinds {
+  claim every kind: Kind {
+    has(result, kind) == meet_at(reached, viable, size, dropped, kind)
+  }
+
   var kinds: Kinds = 0
   for gone in 0..dropped + 1 {
     for at in 0..size + 1 { kinds |= reached[gone][at] & viable[gone][at] }
@@ -338,6 +374,23 @@ pub spec fn could_leave(body: [Sent], dialect: Dialect, clues: [Clue], dropped: 
 
 pub spec fn is_possible(dialect: Dialect, clues: [Clue], dropped: Int) -> Bool {
   any body: List<Sent> { could_leave(body, dialect, clues, dropped) }
+}
+
+// Every telegram has a heading.
+pub spec fn includes(body: [Sent], kind: Kind) -> Bool {
+  kind == :heading or any sent in body { sent.kind == kind }
+}
+
+pub spec fn could_have(dialect: Dialect, clues: [Clue], dropped: Int, kind: Kind) -> Bool {
+  any body: List<Sent> {
+    could_leave(body, dialect, clues, dropped) and includes(body, kind)
+  }
+}
+
+pub spec fn knows_kinds(placing: Placing, dialect: Dialect, clues: [Clue], dropped: Int) -> Bool {
+  every kind: Kind {
+    placing.may_have(kind) == could_have(dialect, clues, dropped, kind)
+  }
 }
 
 pub spec fn is_certain(placing: Placing, size: Count) -> Bool {

@@ -11,6 +11,7 @@ spec fn Telegram.is_opened_as(self, opened: Envelope) -> Bool {
 
 spec fn Telegram.is_placed_as(self, places: Placing) -> Bool {
   @is_possible()
+    and places.may_have(:rain) == @may_have_rain()
     and (@is_damaged() or placing.is_certain(places, @body().size))
     and every body: List<Sent> {
       if @could_be(body) { placing.is_right(places, body) }
@@ -167,15 +168,16 @@ proof fn after_doubt(telegram: Telegram, step: Step, now: Gauge, reason: Reason,
 
 // A whole telegram
 
-proof fn is_read(telegram: Telegram, before: Gauges, now: Gauges, of_body: Added) {
+proof fn is_read(telegram: Telegram, before: Gauges, now: Gauges, record: Gauge, of_body: Added) {
   require telegram.can_be_read(before)
   require telegram.station() is some(station)
-    and before.get(station) is some(record)
+    and before.get(station) == record
     and now.get(station) is some(updated)
     and telegram.accounts_for(telegram.body().size, record, of_body)
     and telegram.updates(updated, record, of_body)
     and every other: Station { other == station or now.get(other) == before.get(other) }
 
   spec doubts = of_body.doubts + telegram.other_doubts()
-  claim telegram.is_settled(before, now, Added { ..of_body, doubts })
+  spec readings = of_body.readings + telegram.implied_rain(record)
+  claim telegram.is_settled(before, now, Added { readings, doubts })
 }

@@ -35,6 +35,10 @@ spec fn Telegram.could_be(self, body: [Sent]) -> Bool {
 
 spec fn Telegram.is_possible(self) -> Bool { placing.is_possible(@dialect, @clues(), @dropped()) }
 
+spec fn Telegram.may_have_rain(self) -> Bool {
+  placing.could_have(@dialect, @clues(), @dropped(), :rain)
+}
+
 // Whichever body was sent, the word that arrived at this place was sent as this kind, and the group
 // that was sent after it wasn't dropped.
 spec fn Telegram.must_be(self, at: Int, kind: Kind) -> Bool {
@@ -190,7 +194,9 @@ spec fn Telegram.is_settled(self, before: Gauges, now: Gauges, found: Added) -> 
   updated = now.get(station) else return false
   split = found.doubts.size - @other_doubts().size
   if split < 0 or found.doubts[split..] != @other_doubts() { return false }
-  of_body = Added { ..found, doubts: found.doubts[..split] }
+  count = found.readings.size - @implied_rain(record).size
+  if count < 0 or found.readings[count..] != @implied_rain(record) { return false }
+  of_body = Added { readings: found.readings[..count], doubts: found.doubts[..split] }
   @accounts_for(@body().size, record, of_body)
     and @updates(updated, record, of_body)
     and every other: Station { other == station or now.get(other) == before.get(other) }
@@ -208,6 +214,15 @@ spec fn Telegram.is_listed_in(self, doubts: [Doubt]) -> Bool {
   doubts.size == @all_words().size and every at, doubt in doubts {
     doubt.word == @all_words()[at] and (doubt.station is none or doubt.station == @station())
   }
+}
+
+// This follows the body's readings, if the station is marked and no rain group can have been sent.
+spec fn Telegram.implied_rain(self, record: Gauge) -> [Reading] {
+  station = @station() else return []
+  time = envelope.time_in(@dialect, @groups()) else return []
+  if not record.omits_dry_rain or @may_have_rain() { return [] }
+  is_checked = envelope.is_whole(@groups())
+  [Reading { station, time, measurement: :rain, value: :implied, is_checked }]
 }
 
 // These follow the body's: one for a garbled sum, and one for each group that was dropped.
