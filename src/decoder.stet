@@ -91,6 +91,7 @@ fn Telegram.refuse(self, reason: Reason, station: Station?, edit found: Findings
 
 fn Telegram.decode(self, edit gauges: Gauges, edit found: Findings) {
   claim adds_to(found, old found) and @is_settled(old gauges, gauges, added(found, old found))
+  claim @has_sound_rain(old gauges, added(found, old found).readings)
 
   var groups: [Group?; max_words] = [none; max_words]
   for at in 0..@size { groups[at] = @words[at].group }
@@ -121,6 +122,7 @@ fn Telegram.decode(self, edit gauges: Gauges, edit found: Findings) {
   }
 
   proof is_read(self, old gauges, gauges, record, of_body)
+  proof rain_is_sound(self, old gauges, record, of_body)
 }
 
 // A rain group that may have been lost on the way wasn't left out, so it implies nothing.

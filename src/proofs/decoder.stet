@@ -181,3 +181,75 @@ proof fn is_read(telegram: Telegram, before: Gauges, now: Gauges, record: Gauge,
   spec readings = of_body.readings + telegram.implied_rain(record)
   claim telegram.is_settled(before, now, Added { readings, doubts })
 }
+
+// A body has at most one rain group, and then nothing is implied.
+
+proof fn rain_is_past(telegram: Telegram, body: [Sent], first: Int, index: Int) {
+  require telegram.could_be(body), 0 <= first < index < body.size, body[first].kind == :rain
+  claim not telegram.dialect.may_come_before_rain(body[index].kind) and body[index].kind != :rain
+
+  if index > first + 1 { rain_is_past(telegram, body, first, index - 1) }
+  dialects.rain_comes_once(telegram.dialect, body[index - 1].kind, body[index].digit)
+}
+
+proof fn rain_is_first(telegram: Telegram, at: Int) {
+  require telegram.is_possible(), 0 <= at < telegram.body().size, telegram.must_be(at, :rain)
+  claim telegram.may_have_rain()
+  claim every earlier in 0..at { not telegram.must_be(earlier, :rain) }
+
+  prove every body: List<Sent> {
+    if telegram.could_be(body) { placing.includes(body, :rain) }
+  } by {
+    prove body[index_sent(body, at, body.size)].kind == :rain
+  }
+
+  prove every earlier in 0..at, body: List<Sent> {
+    if telegram.could_be(body) { not telegram.must_be(earlier, :rain) }
+  } by {
+    a = index_sent(body, earlier, body.size)
+    b = index_sent(body, at, body.size)
+    if body[a].kind == :rain and body[b].kind == :rain {
+      rain_is_past(telegram, body, min(a, b), max(a, b))
+    }
+  }
+}
+
+proof fn has_one_rain(telegram: Telegram, count: Int, record: Gauge, found: Added) {
+  require telegram.is_possible(), count <= telegram.body().size
+  require telegram.accounts_for(count, record, found)
+
+  spec rains = found.readings.count(reading => reading.measurement == :rain)
+  claim every reading in found.readings { reading.value != :implied }
+  claim rains == 0
+    or (rains == 1
+      and telegram.may_have_rain()
+      and any at in 0..count { telegram.must_be(at, :rain) })
+
+  decreases count
+
+  if count <= 0 { return }
+  at = count - 1
+  Added { readings, doubts } = found
+  if telegram.accounts_for(at, record, found) {
+    has_one_rain(telegram, at, record, found)
+  } else if readings.last() is some(reading)
+      and telegram.gives(at, reading, record)
+      and telegram.accounts_for(at, record, Added {
+        readings: readings[..readings.size - 1],
+        doubts,
+      }) {
+    has_one_rain(telegram, at, record, Added { readings: readings[..readings.size - 1], doubts })
+    prove readings == readings[..readings.size - 1] + [reading]
+    if reading.measurement == :rain { rain_is_first(telegram, at) }
+  } else {
+    has_one_rain(telegram, at, record, Added { readings, doubts: doubts[..doubts.size - 1] })
+  }
+}
+
+proof fn rain_is_sound(telegram: Telegram, gauges: Gauges, record: Gauge, of_body: Added) {
+  require telegram.is_possible(), telegram.accounts_for(telegram.body().size, record, of_body)
+  require telegram.station() is some(station) and gauges.get(station) == record
+  claim telegram.has_sound_rain(gauges, of_body.readings + telegram.implied_rain(record))
+
+  has_one_rain(telegram, telegram.body().size, record, of_body)
+}

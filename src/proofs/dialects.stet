@@ -46,3 +46,31 @@ pub proof fn level_comes_once(dialect: Dialect, previous: Kind, digit: Digit) {
 
   prove has_levels_in_order
 }
+
+// Thailand sends its rain first. The others send it right after the second section's sign.
+pub fn Dialect.may_come_before_rain(self, kind: Kind) -> Bool {
+  match kind {
+    :heading => true
+    :rain | :evaporation => false
+    :air_temperature => self == :cambodia
+    else => self != :thailand
+  }
+}
+
+fn keeps_rain_in_order(dialect: Dialect, previous: Kind, digit: Digit) -> Bool {
+  kind = dialect.next(previous, digit) else return true
+  dialect.may_come_before_rain(previous)
+    or not (kind == :rain or dialect.may_come_before_rain(kind))
+}
+
+const has_rain_in_order: Bool = Dialect.all.all(
+  dialect => Kind.all.all(
+    previous => digits.all(digit => keeps_rain_in_order(dialect, previous, digit))
+  )
+)
+
+pub proof fn rain_comes_once(dialect: Dialect, previous: Kind, digit: Digit) {
+  claim keeps_rain_in_order(dialect, previous, digit)
+
+  prove has_rain_in_order
+}

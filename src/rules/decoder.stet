@@ -234,6 +234,20 @@ spec fn Telegram.other_doubts(self) -> [Doubt] {
     + range_list(0, @dropped()).map(_ => gap)
 }
 
+// A telegram never gives two rain readings. One that's implied is a marked station's, and never
+// stands for a rain group that was sent, whatever became of that group.
+spec fn Telegram.has_sound_rain(self, gauges: Gauges, readings: [Reading]) -> Bool {
+  readings.count(reading => reading.measurement == :rain) <= 1 and every reading in readings {
+    if reading.value == :implied {
+      gauges.get(reading.station)?.omits_dry_rain == true and every body: List<Sent> {
+        if @could_be(body) {
+          every sent in body { sent.kind != :rain }
+        }
+      }
+    }
+  }
+}
+
 // What each word of the feed has to do
 
 // Whatever came before, a call sign begins a new telegram. Any other word ends the open one, joins
@@ -268,6 +282,7 @@ spec fn has_taken(now: Decoder, before: Decoder, word: Word, found: Added) -> Bo
 spec fn has_closed(gauges: Gauges, before: Decoder, found: Added) -> Bool {
   if before.telegram is some(telegram) {
     telegram.is_settled(before.gauges, gauges, found)
+      and telegram.has_sound_rain(before.gauges, found.readings)
   } else {
     identical(gauges, before.gauges) and found.readings.is_empty() and found.doubts.is_empty()
   }
