@@ -164,17 +164,13 @@ fn place_whole(dialect: Dialect, clues: [Clue]) -> Placing? {
     invariant could_leave(so_far, dialect, clues[..at], 0)
       and kinds == only(kind_before(so_far, at))
     invariant every done in 0..at { placing.possible[done].count_ones() == 1 }
+
+    // The kinds that were sent are those of the one way through the table.
     invariant every kind: Kind { placing.may_have(kind) == includes(so_far, kind) }
     invariant every body: List<Sent> {
       if is_whole(body, dialect, clues) {
         kinds == only(kind_before(body, at))
           and every done in 0..at { has(placing.possible[done], body[done].kind) }
-      }
-    }
-
-    invariant every body: List<Sent> {
-      if is_whole(body, dialect, clues) {
-        every done in 0..at { body[done].kind == so_far[done].kind }
       }
     }
 

@@ -239,7 +239,6 @@ proof fn has_one_rain(telegram: Telegram, count: Int, record: Gauge, found: Adde
         doubts,
       }) {
     has_one_rain(telegram, at, record, Added { readings: readings[..readings.size - 1], doubts })
-    prove readings == readings[..readings.size - 1] + [reading]
     if reading.measurement == :rain { rain_is_first(telegram, at) }
   } else {
     has_one_rain(telegram, at, record, Added { readings, doubts: doubts[..doubts.size - 1] })

@@ -34,13 +34,6 @@ proof fn kind_is_real(dialect: Dialect, previous: Kind, kind: Kind) {
   claim has(tables[Int(dialect)][digit_between(dialect, previous, kind)][Int(previous)], kind)
 }
 
-proof fn arrivals_stay(body: [Sent], sent: Sent, index: Int) {
-  require 0 <= index <= body.size
-  claim arrived(body + [sent], index) == arrived(body, index)
-
-  if index > 0 { arrivals_stay(body, sent, index - 1) }
-}
-
 proof fn one_more(body: [Sent], dialect: Dialect, clues: [Clue], gone: Int, at: Int, sent: Sent) {
   require 0 <= at <= clues.size, could_leave(body, dialect, clues[..at], gone)
   require dialect.next(kind_before(body, body.size), sent.digit) == sent.kind
@@ -51,14 +44,9 @@ proof fn one_more(body: [Sent], dialect: Dialect, clues: [Clue], gone: Int, at: 
   } else {
     could_leave(body + [sent], dialect, clues[..at + 1], gone)
   }
-
-  prove every index in 0..body.size + 1 {
-    arrived(body + [sent], index) == arrived(body, index)
-  } by {
-    arrivals_stay(body, sent, index)
-  }
 }
 
+// A way that has used up all the clues is a body that could have been sent, and so are its kinds.
 proof fn shows_possible(body: [Sent], dialect: Dialect, clues: [Clue], dropped: Count) {
   require clues.size <= max_groups, could_leave(body, dialect, clues[..clues.size], dropped)
   claim is_possible(dialect, clues, dropped)
@@ -97,14 +85,6 @@ proof fn includes_one_more(body: [Sent], sent: Sent, kinds: Kinds) {
   require every kind: Kind { has(kinds, kind) == includes(body, kind) }
   claim every kind: Kind {
     has(kinds | only(sent.kind), kind) == includes(body + [sent], kind)
-  }
-
-  prove every kind: Kind {
-    has(kinds | only(sent.kind), kind) == (has(kinds, kind) or kind == sent.kind)
-  }
-
-  prove every kind: Kind {
-    includes(body + [sent], kind) == (includes(body, kind) or kind == sent.kind)
   }
 }
 
@@ -317,7 +297,6 @@ proof fn is_on_some_way(
     can_be_reached(dialect, clues, dropped, reached, gone, at, kind)
     body = way_to(dialect, clues, reached, gone, at, kind)
     can_be_finished(body, dialect, clues, dropped, viable, gone, at)
-    prove includes(body, kind)
   }
 
   prove every body: List<Sent> {
@@ -326,11 +305,8 @@ proof fn is_on_some_way(
     }
   } by {
     index = if body.find_where(sent => sent.kind == kind) is some(found) { found + 1 } else { 0 }
-    prove kind_before(body, index) == kind
     stays_reached(body, dialect, clues, dropped, reached, index)
     stays_viable(body, dialect, clues, dropped, viable, index)
     arrivals_add_up(body, index, body.size)
-    at = arrived(body, index)
-    prove has(reached[index - at][at] & viable[index - at][at], kind)
   }
 }
