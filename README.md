@@ -8,7 +8,8 @@ and lists the groups that it doubts. When it can't be sure what a group means, i
     tmp/gauges --stations example/stations.csv example/feed.txt
 
 With no feed named, it reads standard input. Readings go to standard output. A value is `observed`,
-`restored` from a short level, or `missing` and empty. These are some of the example's:
+`restored` from a short level, `implied` for a dry day's rain, or `missing` and empty. These are some
+of the example's:
 
     station,time,measurement,value,unit,status,checked
     51201,2027-01-07T00:00:00Z,level,9.950,m,observed,yes
@@ -21,10 +22,37 @@ Doubts go to standard error, or are added to the file that `--doubts` names:
     5,33?80,51201,garbled
     5,40254,51201,meaning_unsure
 
-The stations file is a CSV with the columns `station` and `allowed_change_cm_per_day`. The exit code
-is 0 if nothing was doubtful, 1 if something was, 2 for a wrong option or input that can't be read,
-and 3 if output was lost or the levels can't be saved. At Ctrl-C, SIGTERM or SIGHUP, it writes all
-that it has read, as if the feed had ended there, and then ends by that signal.
+The stations file is a CSV with the columns `station` and `allowed_change_cm_per_day`, and
+optionally `rain_left_out_if_dry`. The exit code is 0 if nothing was doubtful, 1 if something was, 2
+for a wrong option or input that can't be read, and 3 if output was lost or the levels can't be
+saved. At Ctrl-C, SIGTERM or SIGHUP, it writes all that it has read, as if the feed had ended there,
+and then ends by that signal.
+
+## Stations that leave out a dry day's rain
+Some stations send no rain group when no rain has fallen. Mark them with `yes` in the stations file:
+
+    station,allowed_change_cm_per_day,rain_left_out_if_dry
+    51201,50,yes
+    51202,50,no
+
+`no`, an empty cell or no such column leaves a station unmarked. For anything else, the reader names
+the column and the line, and exits with 2 before it writes any readings.
+
+When a marked station's telegram has no rain group, a zero follows its other readings:
+
+    51201,2027-01-07T00:00:00Z,rain,0.000,mm,implied,yes
+
+It has the telegram's own station, time and mark under `checked`, and it isn't a doubt. That goes
+for every dialect, for an empty body, and for a late or repeated telegram. So a station that reports
+twice in a day can have two rain rows for it. A telegram that's refused gets none, and rain that
+wasn't taken is still `missing`.
+
+**A damaged telegram gets no zero if it could have been sent with a rain group,** since it may have
+rained. So `10995 99999 10?25` from Laos has no rain row. But `10995 33?20` had no room for one, and
+gets a zero that's marked `no`.
+
+In Cambodia, evaporation with no rain group before it is read as rain, whether or not the station is
+marked. To report a dry day's evaporation there, send `00000` first.
 
 ## Keeping the levels from one run to the next
 By itself, each run starts with no last levels. With `--levels`, it starts from those in a file, and
@@ -141,7 +169,8 @@ temperature is written as the water's. If you can't take that risk, keep only th
 `yes` under `checked`.
 
 Even in a whole telegram, the sum doesn't show two changes that cancel out, or two groups that
-change places.
+change places. Any of these unseen faults can also hide a rain group, and so give a marked station a
+false zero.
 
 ## What's proved
 These hold from the words of a feed to the readings and doubts that are handed over to be written.
@@ -149,10 +178,13 @@ src/rules/decoder.stet states most of them.
 
 - **Station.** A reading has the station that both ends of its own telegram name, in the call sign's
   country, and its heading's time.
-- **Measurement.** However many of a body's groups were dropped or unreadable, a reading has the
-  measurement that its own group was sent as, and that group's value. None comes from a group that
-  was sent just before a dropped one.
+- **Measurement.** However many of a body's groups were dropped or unreadable, a reading that isn't
+  implied has the measurement that its own group was sent as, and that group's value. None comes
+  from a group that was sent just before a dropped one.
 - **Missing readings.** A reading is missing just when its field is 9999.
+- **Dry days.** A telegram that's read gives implied rain, after its other readings, just when its
+  station is marked and it can't have been sent with a rain group. So none stands for a rain group
+  that was dropped, unreadable or doubted. No telegram gives two rain readings.
 - **Short levels.** A restored level is the only one that has its digits and lies within the allowed
   change of its own station's last level. In an undamaged body, it's restored whenever there's one.
 - **The last level.** A late level leaves its station's record just as it was. Any other level
@@ -169,29 +201,32 @@ src/rules/decoder.stet states most of them.
   when its telegram is whole, and any level that it was restored from was checked too.
 - **Numbers.** A conversion is the nearest thousandth by its unit's factor.
 - **Saved levels.** Once the levels file is read, each listed station gets its own saved level and
-  keeps today's allowed change. A number of millimeters is rounded to the nearest step, with a tie
-  going up, and refused just when the dialect couldn't send that. Any level comes back the same
-  from the millimeters that are saved for it.
+  keeps today's allowed change and `rain_left_out_if_dry`. A number of millimeters is rounded to the
+  nearest step, with a tie going up, and refused just when the dialect couldn't send that. Any level
+  comes back the same from the millimeters that are saved for it.
 - **No crash.** No word makes the decoder panic or hang. No feed makes an index, a sum or a
   conversion in this program fail, apart from counting past 2^63.
 
-The proof about measurements takes it that a body's groups were only dropped or made unreadable. It
-doesn't cover a word that's added or a digit that turns into another, in a telegram whose sum can't
-be checked.
+The proofs about measurements and dry days take it that a body's groups were only dropped or made
+unreadable. They don't cover a word that's added or a digit that turns into another, in a telegram
+whose sum can't be checked.
 
 ## What's only tested
 - **Splitting the feed into words** is compared with a plain version. Just the helpers that read
   five digits as their value, and `////` as 9999, are proved.
 - **The tables and times.** The proofs use the program's own call signs, state tables, signs, units
   and factors, and its way of reading a heading's time. Tests say that those are right.
-- **Reading the stations file,** though it's proved that it gives no station a last level.
+- **Reading the stations file,** including which stations it marks, though it's proved that it gives
+  no station a last level.
+- **Marking a station changes nothing else.** Whole and damaged feeds are read with and without the
+  marks, and have to give the same other readings, doubts and last levels.
 - **The levels file.** That covers its text, its refusals and its lock, when it's saved, and that
   cutting a feed into runs changes nothing. Simulated kills, power failures and disk faults leave it
   whole and not ahead of the output. A script stalls real pipes, and where strace can run, checks
   that the output is synced first.
 - **Writing.** Each reading and doubt gets one row, however the feed is cut into reads, and even if
-  it then fails or a signal comes. Just the helper that writes a value is proved to write nothing
-  for a missing one.
+  it then fails or a signal comes, and implied rain is written as 0.000. Just the helper that writes
+  a value is proved to write nothing for a missing one.
 - **Memory.** The splitter and the decoder allocate nothing but their findings, and the whole
   program gets through 10 MB of telegrams, damage or noise with a limit of 1 MB.
 - **A damaged body keeps all that it can.** A group is left unplaced only if its kind really is
@@ -204,7 +239,7 @@ model follows the stations' last levels, and adding a late level may change no o
 telegrams are in order, no checked reading may change when the damaged ones are taken away. In any
 order, it has to be one that the whole telegrams give from one of them onward. A script sends
 300,000 telegrams from 50,000 stations through the built program, with a tenth of them damaged, and
-then again in six runs that share a levels file.
+then again in six runs that share a levels file, and with half of the stations marked.
 
 The built program's speed and memory were measured by hand. Twelve million such telegrams (880 MB)
 take 5 to 8 seconds on one core, or 13 to 18 with `--doubts`, which syncs its file as it goes.
