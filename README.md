@@ -8,8 +8,8 @@ and lists the groups that it doubts. When it can't be sure what a group means, i
     tmp/gauges --stations example/stations.csv example/feed.txt
 
 With no feed named, it reads standard input. Readings go to standard output. A value is `observed`,
-`restored` from a short level, `implied` for a dry day's rain, or `missing` and empty. These are some
-of the example's:
+`restored` from a short level, `implied` for a dry day's rain, or `missing` and empty. These are
+some of the example's:
 
     station,time,measurement,value,unit,status,checked
     51201,2027-01-07T00:00:00Z,level,9.950,m,observed,yes

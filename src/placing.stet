@@ -198,6 +198,7 @@ fn place_whole(dialect: Dialect, clues: [Clue]) -> Placing? {
   }
 
   proof shows_possible(so_far, dialect, clues, 0)
+  proof is_only_way(so_far, dialect, clues)  // Without this, the proof takes a long search.
   placing
 }
 

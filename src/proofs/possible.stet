@@ -81,6 +81,29 @@ proof fn whole_step(body: [Sent], dialect: Dialect, clues: [Clue], at: Int) {
   if kinds != 0 { one_more(body, dialect, clues, 0, at, sent) }
 }
 
+proof fn ways_agree(one: [Sent], other: [Sent], dialect: Dialect, clues: [Clue], size: Int) {
+  require is_whole(one, dialect, clues), is_whole(other, dialect, clues), 0 <= size <= clues.size
+  claim every index in 0..size { one[index].kind == other[index].kind }
+
+  if size == 0 { return }
+  ways_agree(one, other, dialect, clues, size - 1)
+  nothing_is_dropped(one)
+  nothing_is_dropped(other)
+}
+
+proof fn is_only_way(body: [Sent], dialect: Dialect, clues: [Clue]) {
+  require clues.size <= max_groups, is_whole(body, dialect, clues)
+  claim every kind: Kind { could_have(dialect, clues, 0, kind) == includes(body, kind) }
+
+  prove every other: List<Sent> {
+    if is_whole(other, dialect, clues) {
+      every kind: Kind { includes(other, kind) == includes(body, kind) }
+    }
+  } by {
+    ways_agree(body, other, dialect, clues, clues.size)
+  }
+}
+
 proof fn includes_one_more(body: [Sent], sent: Sent, kinds: Kinds) {
   require every kind: Kind { has(kinds, kind) == includes(body, kind) }
   claim every kind: Kind {
