@@ -174,19 +174,21 @@ false zero.
 
 ## What's proved
 These hold from the words of a feed to the readings and doubts that are handed over to be written.
-src/rules/decoder.stet states most of them.
+src/rules/decoder.stet states most of them. A telegram is *whole* if none of its groups was dropped
+and all of them are numbers.
 
 - **Station.** A reading has the station that both ends of its own telegram name, in the call sign's
   country, and its heading's time.
 - **Measurement.** However many of a body's groups were dropped or unreadable, a reading that isn't
-  implied has the measurement that its own group was sent as, and that group's value. None comes
-  from a group that was sent just before a dropped one.
-- **Missing readings.** A reading is missing just when its field is 9999.
+  implied has its own group's value, and the measurement that the table gives that group in the body
+  as it was sent. None comes from a group that was sent just before a dropped one.
+- **Missing readings.** A reading is missing just when its group ends in `9999` or `////`.
 - **Dry days.** A telegram that's read gives implied rain, after its other readings, just when its
   station is marked and it can't have been sent with a rain group. So none stands for a rain group
   that was dropped, unreadable or doubted. No telegram gives two rain readings.
 - **Short levels.** A restored level is the only one that has its digits and lies within the allowed
-  change of its own station's last level. In an undamaged body, it's restored whenever there's one.
+  change of its own station's last level. In an undamaged body, it's restored whenever exactly one
+  level fits.
 - **The last level.** A late level leaves its station's record just as it was. Any other level
   that's written becomes the last, checked or not. It's forgotten when no level fits a short one
   that isn't late. Nothing else changes it. A station's time never goes back by 168 hours or less.
@@ -194,11 +196,12 @@ src/rules/decoder.stet states most of them.
   of that telegram's words are listed, or each word of its body is a sign, or has one reading or one
   doubt. Each dropped group of a telegram that's read is listed too.
 - **The next telegram is read.** A call sign begins one, whatever came before. It's refused only if
-  its envelope is wrong, its station isn't listed, or its dialect allows no body that could have
-  left it. In an undamaged body, only a short level can be doubted.
-- **The sum.** A telegram is whole if no group was dropped and all are numbers. It's refused if its
-  sum is wrong, as it is if one group turns into another number. A reading is marked as checked just
-  when its telegram is whole, and any level that it was restored from was checked too.
+  its heading, closing or sum is wrong, it has too many groups, its station isn't listed, or no body
+  that its dialect allows could have arrived that way. In an undamaged body, only a short level can
+  be doubted.
+- **The sum.** A whole telegram is refused if its sum is wrong, as it is if one group turns into
+  another number. No other telegram's sum is checked. A reading is marked as checked just when its
+  telegram is whole, and any level that it was restored from was checked too.
 - **Numbers.** A conversion is the nearest thousandth by its unit's factor.
 - **Saved levels.** Once the levels file is read, each listed station gets its own saved level and
   keeps today's allowed change and `rain_left_out_if_dry`. A number of millimeters is rounded to the
@@ -207,9 +210,17 @@ src/rules/decoder.stet states most of them.
 - **No crash.** No word makes the decoder panic or hang. No feed makes an index, a sum or a
   conversion in this program fail, apart from counting past 2^63.
 
-The proofs about measurements and dry days take it that a body's groups were only dropped or made
-unreadable. They don't cover a word that's added or a digit that turns into another, in a telegram
-whose sum can't be checked.
+The proofs about measurements and dry days take it that a telegram was sent as its dialect's table
+says, and that its groups were only dropped or made unreadable. So a value, a measurement or a date
+can still be wrong, or a dry day false, if:
+- A telegram isn't whole, and a word was added or a digit turned into another.
+- An outage joins the start of one telegram to the end of another that has the same station, day,
+  hour and number of groups.
+- Two groups change places, or two changes cancel out in the sum.
+- A Cambodian station sends evaporation with no rain group before it, or the air's temperature with
+  no water's.
+
+In the first two cases the readings have `no` under `checked`. In the last two they can have `yes`.
 
 ## What's only tested
 - **Splitting the feed into words** is compared with a plain version. Just the helpers that read
@@ -233,13 +244,14 @@ whose sum can't be checked.
   unsure.
 
 The tests also send every body of every dialect, turn each of its words into some 40 other things,
-and cut every run of bytes out of a sample of feeds. No false reading may come out. With the changed
-words, and with each cut of a full telegram, every value has to be a reading or a doubt. A plain
-model follows the stations' last levels, and adding a late level may change no other. If the whole
-telegrams are in order, no checked reading may change when the damaged ones are taken away. In any
-order, it has to be one that the whole telegrams give from one of them onward. A script sends
-300,000 telegrams from 50,000 stations through the built program, with a tenth of them damaged, and
-then again in six runs that share a levels file, and with half of the stations marked.
+and cut every run of bytes out of a sample of feeds, in which no station reports twice for one hour.
+No false reading may come out. With the changed words, and with each cut of a full telegram, every
+value has to be a reading or a doubt. A plain model follows the stations' last levels, and adding a
+late level may change no other. If the whole telegrams are in order, no checked reading may change
+when the damaged ones are taken away. In any order, it has to be one that the whole telegrams give
+from one of them onward. A script sends 300,000 telegrams from 50,000 stations through the built
+program, with a tenth of them damaged, and then again in six runs that share a levels file, and with
+half of the stations marked.
 
 The built program's speed and memory were measured by hand. Twelve million such telegrams (880 MB)
 take 5 to 8 seconds on one core, or 13 to 18 with `--doubts`, which syncs its file as it goes.
