@@ -80,3 +80,60 @@ These lose something without a word:
    marked, and the exit code is 0.
 7. **What's typed into the levels file.** A column of notes is erased by the next run. A row that's
    added during a run is erased by that run's next save.
+
+## 2027-01-07, at f971aa1
+No new bug was found. The code hasn't changed since the review above, so its bug is still there.
+
+### What was tried
+This looked where that review didn't. It ran through the built program, unless a line says otherwise.
+- Every pair of cuts in seven telegrams, which cover the five dialects: 5 million in all. They gave
+  47 wrong readings, all marked `no` (gap 5 below), and no wrong station, time or zero.
+- Telegrams in mail and in telex frames, one inside another, other encodings, a body's group that
+  equals its station, a leap day, and the first and last years.
+- A serial line that hangs up, a named pipe whose writer comes late, streams that are closed or don't
+  block, `nohup`, and a run that's suspended. In 240 stops on a busy line, no telegram was lost.
+- A signal just after the output's pipe or terminal has closed, and some 1,000 runs in which one
+  system call on a file was made to fail. The levels file was always whole, and never ahead.
+- A doubts file that's rotated, cut short, shared by six runs, or also where the readings go. A
+  levels file with its own owner and mode, a long name, or a link to it before it exists.
+- Over five minutes of a silent feed or of stalled output, and 2.4 million telegrams sent one by one
+  over 18 minutes. With `--levels`, memory creeps up by a few KB a minute. In a copy that saved every
+  2 ms, that stopped below 1 MB, so it's no leak.
+
+### For the owner to decide
+Each of these was seen, could hurt a user, and isn't in the list above. Each follows from a rule or
+a gap that README.md or NOTES.md gives.
+
+These give a wrong reading that has `yes` under `checked`:
+1. **Running a day's feed again can change its levels.** 61301 is allowed 40 cm a day, and the levels
+   file has its 9.00 m of the 7th. The next day's feed has a short 9.02 m, and then a flood in full:
+
+       THA 01570 61301 08072 55555 20002 61301 08072 15873=
+       THA 01570 61301 08192 55555 11000 61301 08192 07111=
+
+   The daily run writes 9.020 for the morning. The same command, run again, writes 10.020 for it and
+   exits with 0, since that level is now late and is restored from the evening's. With `> today.csv`,
+   the wrong value replaces the right one. A short telegram that's repeated or delayed until after a
+   flood goes wrong in the same way. To run a day again safely, a user needs a copy of the levels
+   file from before it, and README.md doesn't say so.
+2. **A flood whose full level is garbled.** The same station sends 9.00 m, and that evening 10.00 m,
+   which arrives as `11?00` and is listed. The next morning's short 10.02 m is written as 9.02 m.
+3. **Cambodia's air temperature with no water's.** `00640 30350` gives water at 35 °C, with no doubt.
+4. **Two changes that cancel out.** From Laos, `10995 33120` arrives as `11995 32120`. That's written
+   as 19.95 m and 2,120 m³/s, with no doubt. If one of them is in `MMYYY`, the date is wrong.
+
+This gives a wrong reading that has `no`:
+
+5. **Two short outages close together.** From Laos, `99999 10125 20042 40300` loses `101` and ` 20`,
+   and arrives as `99999 25042 40300`. That's written as 504.2 mm of evaporation, though 4.2 mm was
+   sent and the `25` is the rain's. It's a second, unseen fault, which rule 1 allows. But only
+   characters were lost, and the list of gaps under "What's proved" doesn't name that case.
+
+These lose or hold back something without a word:
+
+6. **A feed file that's still growing.** A telegram that's added during the run isn't read, and the
+   exit code is 0. It's lost if the file is then put away as done.
+7. **Output that's piped to a program that fails.** Once the pipe has the readings, their levels are
+   saved, even if that program never reads them. Running the feed again then leads to gap 1.
+8. **A lost end sign on a quiet line.** The telegram isn't written until the next one begins, which
+   may be a day later. If a word such as a telex's `NNNN` follows it, it's listed and not read.
