@@ -1013,3 +1013,71 @@ test "a stations file with a wrong mark is refused by its column and line" with 
       )
   })
 }
+
+test "a marked Cambodian station's rain is unsure if it ends its body" with scenarios {
+  feed = """
+    KHM 01027 71401 07073 00995 77777 00042 71401 07073 36789=
+    KHM 01027 71401 08073 10002 77777 00000 71401 08073 47754=
+    KHM 01027 71401 09073 30250 77777 0//// 71401 09073 80001=
+    """
+  readings = """
+    71401,2027-01-07T00:00:00Z,level,9.950,m,observed,yes
+    71401,2027-01-08T00:00:00Z,level,10.020,m,restored,yes
+    71401,2027-01-09T00:00:00Z,water_temperature,25.000,degC,observed,yes
+    """
+  doubts = """
+    1,00042,71401,meaning_unsure
+    2,00000,71401,meaning_unsure
+    3,0////,71401,meaning_unsure
+    """
+  expect_rain(feed, readings, doubts)
+}
+
+test "rain is sure if evaporation follows it, or its station is unmarked or not Cambodian"
+    with scenarios {
+  stations_file = """
+    station,allowed_change_cm_per_day,rain_left_out_if_dry,Rain gauge
+    51201,50,yes,tipping
+    71401,60,yes,
+    71402,60,no,manual
+    """
+  feed = """
+    KHM 01027 71401 07073 77777 00000 00042 71401 07073 35794=
+    KHM 01027 71401 08073 77777 00012 0//// 71401 08073 47763=
+    KHM 01027 71401 09071 00995 71401 09071 62966=
+    KHM 01027 71402 07072 77777 00042 71402 07072 35794=
+    LAO 01027 51201 07072 99999 10125 51201 07072 27697=
+    """
+  readings = """
+    71401,2027-01-07T00:00:00Z,rain,0.000,mm,observed,yes
+    71401,2027-01-07T00:00:00Z,evaporation,4.200,mm,observed,yes
+    71401,2027-01-08T00:00:00Z,rain,12.000,mm,observed,yes
+    71401,2027-01-08T00:00:00Z,evaporation,,mm,missing,yes
+    71401,2027-01-09T00:00:00Z,level,9.950,m,observed,yes
+    71401,2027-01-09T00:00:00Z,rain,0.000,mm,implied,yes
+    71402,2027-01-07T00:00:00Z,rain,42.000,mm,observed,yes
+    51201,2027-01-07T00:00:00Z,rain,12.500,mm,observed,yes
+    """
+  expect_findings(stations_file, feed, readings)
+}
+
+test "in a damaged Cambodian body too, rain is unsure just when it's the last group"
+    with scenarios {
+  feed = """
+    KHM 01027 71401 07074 00?95 30250 77777 00042 71401 07074 67041=
+    KHM 01027 71401 08073 77777 00012 00?42 71401 08073 37806=
+    KHM 01027 71401 09073 77777 00?12 00042 71401 09073 39806=
+    """
+  readings = """
+    71401,2027-01-08T00:00:00Z,rain,12.000,mm,observed,no
+    71401,2027-01-09T00:00:00Z,evaporation,4.200,mm,observed,no
+    """
+  doubts = """
+    1,00?95,71401,garbled
+    1,30250,71401,meaning_unsure
+    1,00042,71401,meaning_unsure
+    2,00?42,71401,garbled
+    3,00?12,71401,garbled
+    """
+  expect_rain(feed, readings, doubts)
+}
