@@ -200,6 +200,22 @@ test "every body with no rain group implies a dry day, if its station is marked"
   }
 }
 
+test "whatever else a marked station sends on a dry day, it's read truly or listed" {
+  dialect = each(Dialect.all)
+  station = station_in(dialect)
+  first = send(station, fullest_body(dialect), 1)
+  for body in all_bodies(dialect) {
+    // Leaving the rain out can give a body that the table doesn't have.
+    dry = send(station, body.filter(group => group.1 != :rain), 2)
+    var feed_decoder = Decoder.new(marked_gauges)
+    found = samples.decode_with(edit feed_decoder, first.text + dry.text)
+    truth = first.facts + dry.facts + dry.dry_day
+    expect found.readings.all(reading => truth.has(fact(reading)))
+    expect found.readings.count(reading => reading.value != :implied) + found.doubts.size
+      == first.facts.size + dry.facts.size
+  }
+}
+
 // What a word may turn into, with the space after it.
 fn manglings(word: Str) -> List<Text> {
   var found: List<Text> = ["", word, "{word} {word} ", "{word}7 ", "{word[1..]} ", "?{word[1..]} "]

@@ -92,6 +92,7 @@ fn Telegram.refuse(self, reason: Reason, station: Station?, edit found: Findings
 fn Telegram.decode(self, edit gauges: Gauges, edit found: Findings) {
   claim adds_to(found, old found) and @is_settled(old gauges, gauges, added(found, old found))
   claim @has_sound_rain(old gauges, added(found, old found).readings)
+  claim @invents_no_rain(old gauges, added(found, old found).readings)
 
   var groups: [Group?; max_words] = [none; max_words]
   for at in 0..@size { groups[at] = @words[at].group }

@@ -39,6 +39,13 @@ spec fn Telegram.may_have_rain(self) -> Bool {
   placing.could_have(@dialect, @clues(), @dropped(), :rain)
 }
 
+// Whether this body would arrive as it has, undamaged, from a station that left out its rain group.
+spec fn Telegram.is_dry_form_of(self, body: [Sent]) -> Bool {
+  not @is_damaged()
+    and placing.could_leave(body, @dialect, @clues(), 1)
+    and every sent in body { sent.is_dropped == (sent.kind == :rain) }
+}
+
 // Whichever body was sent, the word that arrived at this place was sent as this kind, and the group
 // that was sent after it wasn't dropped.
 spec fn Telegram.must_be(self, at: Int, kind: Kind) -> Bool {
@@ -248,6 +255,15 @@ spec fn Telegram.has_sound_rain(self, gauges: Gauges, readings: [Reading]) -> Bo
   }
 }
 
+// If a marked station may have left out its rain group, no other group is written as rain.
+spec fn Telegram.invents_no_rain(self, gauges: Gauges, readings: [Reading]) -> Bool {
+  every reading in readings, body: List<Sent> {
+    if gauges.get(reading.station)?.omits_dry_rain == true and @is_dry_form_of(body) {
+      reading.measurement != :rain or reading.value == :implied
+    }
+  }
+}
+
 // What each word of the feed has to do
 
 // Whatever came before, a call sign begins a new telegram. Any other word ends the open one, joins
@@ -283,6 +299,7 @@ spec fn has_closed(gauges: Gauges, before: Decoder, found: Added) -> Bool {
   if before.telegram is some(telegram) {
     telegram.is_settled(before.gauges, gauges, found)
       and telegram.has_sound_rain(before.gauges, found.readings)
+      and telegram.invents_no_rain(before.gauges, found.readings)
   } else {
     identical(gauges, before.gauges) and found.readings.is_empty() and found.doubts.is_empty()
   }
