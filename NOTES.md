@@ -4,9 +4,6 @@
 - **Should a damaged telegram that may have lost its rain group get an implied zero?** No rain group
   arrived, so the ticket's words could be read to give one. But it may have rained, and rule 3
   forbids that zero. So it gets no rain row, and its damage is listed as before.
-- **Does any marked Cambodian station send evaporation on a dry day?** With the rain group left out,
-  that dialect's evaporation is read as rain, as it always was, and nothing in the telegram shows
-  it. Such a station has to send `00000` first.
 
 ## Rules that must always hold
 1. A garbled or dropped group never puts another value under the wrong measurement. A second,
@@ -23,9 +20,12 @@
 10. Cutting a feed between telegrams into runs that share a levels file changes no reading, mark or
     doubt, apart from line numbers.
 11. However the reader is stopped, the levels file is whole, and never ahead of the output.
-12. Marking a station with `rain_left_out_if_dry` only adds implied rain. Every other reading, every
-    doubt and every saved level is the same as without the mark.
+12. Marking a station with `rain_left_out_if_dry` only adds implied rain, with one exception: in
+    Cambodia, a rain reading whose group ends its body becomes the doubt `meaning_unsure`. Every
+    other reading, doubt and saved level is the same as without the mark.
 13. No telegram gives two rain readings, and a station that isn't marked never gets an implied one.
+14. A marked station's evaporation, in a telegram that arrives as it was sent, is never written as
+    rain.
 
 ## Other rules
 - A marked station's telegram gets an implied zero just when it's read and can't have been sent with

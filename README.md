@@ -51,8 +51,15 @@ wasn't taken is still `missing`.
 rained. So `10995 99999 10?25` from Laos has no rain row. But `10995 33?20` had no room for one, and
 gets a zero that's marked `no`.
 
-In Cambodia, evaporation with no rain group before it is read as rain, whether or not the station is
-marked. To report a dry day's evaporation there, send `00000` first.
+**A marked Cambodian station's rain is doubted if it's the last group in its body.** Rain and
+evaporation both begin with `0` there, so `77777 00042` could be 42 mm of rain, or a dry day's
+4.2 mm of evaporation. The group is listed as `meaning_unsure`, whatever its value, even `0////`.
+That telegram has no rain row, implied or not, and its other readings and their marks are as usual.
+To avoid the doubt:
+- Send both `0` groups, if only as `00000` or `0////`. `77777 00000 00042` is a dry day's
+  evaporation, and `77777 00042 0////` is rain with no evaporation taken.
+- Or unmark a station that never sends evaporation. Its first `0` group after `77777` is then always
+  read as rain, and its dry days get no implied zero.
 
 ## Keeping the levels from one run to the next
 By itself, each run starts with no last levels. With `--levels`, it starts from those in a file, and
@@ -152,7 +159,7 @@ left what arrived, and keeps the values on which they all agree.
 | Reason | What's doubtful |
 |-|-|
 | `garbled`, `dropped` | A word that isn't a group, or a group that the heading counts but never came |
-| `meaning_unsure` | A group whose meaning depends on one that was lost |
+| `meaning_unsure` | A group whose meaning depends on one that was lost, or a marked Cambodian station's rain that could be its evaporation |
 | `next_to_gap` | A group that may come just before a dropped one, so its last digits may be a later group's |
 | `no_last_level`, `no_level_fits`, `several_levels_fit`, `too_many_digits` | A short level that can't be restored |
 | `outside_telegram` | A word with no call sign before it |
@@ -186,6 +193,8 @@ and all of them are numbers.
 - **Dry days.** A telegram that's read gives implied rain, after its other readings, just when its
   station is marked and it can't have been sent with a rain group. So none stands for a rain group
   that was dropped, unreadable or doubted. No telegram gives two rain readings.
+- **Evaporation.** If a marked station leaves the rain group out of a body, and the rest arrives
+  undamaged, none of its groups is written as rain. That holds in every dialect.
 - **Short levels.** A restored level is the only one that has its digits and lies within the allowed
   change of its own station's last level. In an undamaged body, it's restored whenever exactly one
   level fits.
@@ -198,7 +207,7 @@ and all of them are numbers.
 - **The next telegram is read.** A call sign begins one, whatever came before. It's refused only if
   its heading, closing or sum is wrong, it has too many groups, its station isn't listed, or no body
   that its dialect allows could have arrived that way. In an undamaged body, only a short level can
-  be doubted.
+  be doubted, or the rain that ends a marked Cambodian station's.
 - **The sum.** A whole telegram is refused if its sum is wrong, as it is if one group turns into
   another number. No other telegram's sum is checked. A reading is marked as checked just when its
   telegram is whole, and any level that it was restored from was checked too.
@@ -217,8 +226,8 @@ can still be wrong, or a dry day false, if:
 - An outage joins the start of one telegram to the end of another that has the same station, day,
   hour and number of groups.
 - Two groups change places, or two changes cancel out in the sum.
-- A Cambodian station sends evaporation with no rain group before it, or the air's temperature with
-  no water's.
+- A Cambodian station sends the air's temperature with no water's, or one that isn't marked sends
+  evaporation with no rain group before it.
 
 In the first two cases the readings have `no` under `checked`. In the last two they can have `yes`.
 
@@ -230,7 +239,8 @@ In the first two cases the readings have `no` under `checked`. In the last two t
 - **Reading the stations file,** including which stations it marks, though it's proved that it gives
   no station a last level.
 - **Marking a station changes nothing else.** Whole and damaged feeds are read with and without the
-  marks, and have to give the same other readings, doubts and last levels.
+  marks. Apart from implied zeros and Cambodia's unsure rain, they have to give the same readings,
+  doubts and last levels.
 - **The levels file.** That covers its text, its refusals and its lock, when it's saved, and that
   cutting a feed into runs changes nothing. Simulated kills, power failures and disk faults leave it
   whole and not ahead of the output. A script stalls real pipes, and where strace can run, checks

@@ -2,7 +2,7 @@
 // and that no value is lost in silence.
 import ./decoder { Decoder }
 import ./dialects { Dialect, Kind }
-import ./findings { Findings, Reading }
+import ./findings { Doubt, Findings, Reading }
 import ./samples { all_bodies, decode, gauges, telegram }
 import ./stations
 import ./units { Measurement }
@@ -21,7 +21,8 @@ fn fact(reading: Reading) -> Fact {
 }
 
 // `dry_day` has the zero that's implied if the station is marked and the body has no rain group.
-data Sent { text: Text, facts: List<Fact>, dry_day: List<Fact> }
+// `unsure_rain` is the rain that a marked station has listed instead, as it ends a Cambodian body.
+data Sent { text: Text, facts: List<Fact>, dry_day: List<Fact>, unsure_rain: Fact? }
 
 // No two kinds of group, stations or days have the same value, so one that has moved will show.
 fn send(station: Int, body: [(Int, Kind)], day: Int) -> Sent {
@@ -58,7 +59,9 @@ fn send(station: Int, body: [(Int, Kind)], day: Int) -> Sent {
     [Fact { station, time, measurement: :rain, value: 0 }]
   }
 
-  Sent { text: telegram(station, groups.join(" "), day: day), facts, dry_day }
+  is_unsure = dialect == :cambodia and body.last()?.1 == :rain
+  unsure_rain: Fact? = if is_unsure { facts.last() } else { none }
+  Sent { text: telegram(station, groups.join(" "), day: day), facts, dry_day, unsure_rain }
 }
 
 // One telegram that gives a station's level, the one to be damaged, and one from a neighbor.
@@ -150,12 +153,26 @@ const marked_gauges = stations.parse("""
   81501,30,yes
   """)
 
-// Marking the stations changes no reading, doubt or last level. It adds a zero to the middle
-// telegram at most, and never if that was sent with a rain group, even one that was missing.
+// Cambodia's rain group is its number of millimeters.
+fn is_doubt_about(doubt: Doubt, rain: Fact) -> Bool {
+  doubt.reason == :meaning_unsure
+    and doubt.station == rain.station
+    and doubt.word.group.map(group => group * 1000) == rain.value
+}
+
+// Marking the stations changes no reading, doubt or last level, except that unsure rain is listed
+// and not read. It adds a zero to the middle telegram at most, and never if that was sent with a
+// rain group, even one that was missing.
 fn Scene.implies_nothing_false(self, feed: [u8]) -> Bool {
   var plain = Decoder.new(gauges), marked = Decoder.new(marked_gauges)
-  expected = samples.decode_with(edit plain, feed)
+  var expected = samples.decode_with(edit plain, feed)
   var found = samples.decode_with(edit marked, feed)
+  if expected.readings.find_where(reading => fact(reading) == @middle.unsure_rain) is some(at) {
+    rain = fact(expected.readings.remove(at))
+    listed = found.doubts.find_where(doubt => is_doubt_about(doubt, rain)) else return false
+    _ = found.doubts.remove(listed)
+  }
+
   implied = found.readings.filter(reading => reading.value == :implied)
   found.readings.retain(reading => reading.value != :implied)
   found == expected
@@ -194,9 +211,14 @@ test "every body with no rain group implies a dry day, if its station is marked"
   for scene in scenes(each(Dialect.all)) {
     var feed_decoder = Decoder.new(marked_gauges)
     found = samples.decode_with(edit feed_decoder, scene.feed())
+    sure = scene.middle.facts.filter(sent => sent != scene.middle.unsure_rain)
     expect found.readings.map(reading => fact(reading))
-      == scene.first.facts + scene.middle.facts + scene.middle.dry_day + scene.last.facts
-    expect found.doubts.is_empty()
+      == scene.first.facts + sure + scene.middle.dry_day + scene.last.facts
+    if scene.middle.unsure_rain is some(rain) {
+      expect found.doubts is [doubt] and is_doubt_about(doubt, rain)
+    } else {
+      expect found.doubts.is_empty()
+    }
   }
 }
 

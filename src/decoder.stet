@@ -124,6 +124,7 @@ fn Telegram.decode(self, edit gauges: Gauges, edit found: Findings) {
 
   proof is_read(self, old gauges, gauges, record, of_body)
   proof rain_is_sound(self, old gauges, record, of_body)
+  proof no_rain_is_invented(self, old gauges, record, of_body)
 }
 
 // A rain group that may have been lost on the way wasn't left out, so it implies nothing.
@@ -209,6 +210,13 @@ fn Telegram.read_word(
   // If the line went dead in this group and came back in a later one, it has that one's last
   // digits.
   if places.may_precede_gap[at] { fail :next_to_gap }
+
+  // Cambodia's rain and evaporation have the same first digit. So if the rain may have been left
+  // out, a group with nothing after it could be either.
+  is_last = heading_size + at + 1 == @size - closing_size
+  if kind == :rain and is_last and @dialect == :cambodia and station_gauge.omits_dry_rain {
+    fail :meaning_unsure
+  }
 
   (value, is_checked) = read_value(
     kind,

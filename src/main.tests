@@ -907,7 +907,7 @@ test "an implied zero comes after its telegram's other readings, in every dialec
   expect_rain(feed, readings)
 }
 
-test "a marked station's rain group is read as any other's" with scenarios {
+test "a marked station's rain group is read as any other's, except in Cambodia" with scenarios {
   feed = """
     MMR 01027 41001 07072 66666 30050 41001 07072 93889=
     LAO 01027 51201 07073 10995 99999 10000 51201 07073 38569=
@@ -921,10 +921,9 @@ test "a marked station's rain group is read as any other's" with scenarios {
     51201,2027-01-07T00:00:00Z,rain,0.000,mm,observed,yes
     61301,2027-01-07T00:00:00Z,rain,12.500,mm,observed,yes
     61301,2027-01-07T00:00:00Z,level,7.300,m,observed,yes
-    71401,2027-01-07T00:00:00Z,rain,12.000,mm,observed,yes
     81501,2027-01-07T00:00:00Z,rain,0.300,mm,observed,yes
     """
-  expect_rain(feed, readings)
+  expect_rain(feed, readings, doubts: "4,00012,71401,meaning_unsure")
 }
 
 test "an empty body or section implies a dry day, even with no end sign" with scenarios {

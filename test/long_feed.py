@@ -6,6 +6,7 @@
 import os
 import random
 import subprocess
+from collections import Counter
 from fractions import Fraction as F
 
 DAYS = 6
@@ -145,4 +146,22 @@ with open("feed", "a") as file:
 readings, doubts, saved = run_with_marks("unmarked", lambda station: "")
 marked = run_with_marks("marked", lambda station: "no" if station % 2 else "yes")
 assert readings == run.stdout.splitlines()
-assert marked == (readings + zeros, doubts, saved)
+
+# Each Cambodian body ends in its rain, which is listed and not read if its station is marked.
+sure, unsure = readings[:1], Counter()
+for row in readings[1:]:
+    station, _, measurement, value, *_ = row.split(",")
+    if measurement == "rain" and station.startswith("7") and int(station) % 2 == 0:
+        unsure[f"{int(float(value)):05},{station},meaning_unsure"] += 1
+    else:
+        sure.append(row)
+
+marked_readings, marked_doubts, marked_saved = marked
+assert (marked_readings, marked_saved) == (sure + zeros, saved)
+remaining, added = doubts.splitlines()[::-1], Counter()
+for row in marked_doubts.splitlines():
+    if remaining and row == remaining[-1]:
+        remaining.pop()
+    else:
+        added[row.partition(",")[2]] += 1
+assert not remaining and added == unsure

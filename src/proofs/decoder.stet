@@ -33,6 +33,7 @@ proof fn kind_is_true(telegram: Telegram, places: Placing, at: Index, kind: Kind
 
   spec clue = telegram.clues()[at]
   claim places.may_precede_gap[at] or telegram.must_be(at, kind)
+  claim kind == :rain or not telegram.must_be(at, :rain)
   claim if clue != placing.unreadable and kind is :heading | :section_sign | :flow_sign {
     telegram.dialect.is_sign_digit(clue)
   }
@@ -50,6 +51,12 @@ proof fn kind_is_true(telegram: Telegram, places: Placing, at: Index, kind: Kind
       placing.kind_before(body, index),
       body[index].digit,
     )
+  }
+
+  prove every body: List<Sent> {
+    if telegram.could_be(body) { kind == :rain or not telegram.must_be(at, :rain) }
+  } by {
+    prove body[index_sent(body, at, body.size)].kind == kind
   }
 }
 
@@ -219,11 +226,14 @@ proof fn has_one_rain(telegram: Telegram, count: Int, record: Gauge, found: Adde
   require telegram.accounts_for(count, record, found)
 
   spec rains = found.readings.count(reading => reading.measurement == :rain)
-  claim every reading in found.readings { reading.value != :implied }
+  claim every reading in found.readings {
+    reading.value != :implied and reading.station == telegram.station()
+  }
+
   claim rains == 0
-    or (rains == 1
-      and telegram.may_have_rain()
-      and any at in 0..count { telegram.must_be(at, :rain) })
+    or (rains == 1 and telegram.may_have_rain() and any at in 0..count {
+      telegram.must_be(at, :rain) and not telegram.is_unsure_rain(at, record)
+    })
 
   decreases count
 
@@ -251,4 +261,55 @@ proof fn rain_is_sound(telegram: Telegram, gauges: Gauges, record: Gauge, of_bod
   claim telegram.has_sound_rain(gauges, of_body.readings + telegram.implied_rain(record))
 
   has_one_rain(telegram, telegram.body().size, record, of_body)
+}
+
+// If the rain group was left out, only a Cambodian body's last group can look like rain. `body` is
+// how the telegram is read, and `dry` is what its station meant.
+
+proof fn agree_until_rain(telegram: Telegram, body: [Sent], dry: [Sent], index: Int) {
+  require telegram.could_be(body), telegram.is_dry_form_of(dry), 0 <= index <= body.size
+  require telegram.dialect.may_come_before_rain(placing.kind_before(body, index))
+  claim placing.arrived(dry, index) == index
+  claim placing.kind_before(dry, index) == placing.kind_before(body, index)
+
+  if index == 0 { return }
+  previous = placing.kind_before(body, index - 1)
+  placing.nothing_is_dropped(body)
+  dialects.rain_comes_once(telegram.dialect, previous, body[index - 1].digit)
+  agree_until_rain(telegram, body, dry, index - 1)
+  dialects.rain_is_apart(telegram.dialect, previous, body[index - 1].digit)
+  dialects.rain_is_apart(telegram.dialect, previous, dry[index - 1].digit)
+}
+
+proof fn false_rain_is_last(telegram: Telegram, body: [Sent], dry: [Sent], at: Int) {
+  require telegram.could_be(body), telegram.is_dry_form_of(dry)
+  require 0 <= at < telegram.body().size, telegram.must_be(at, :rain)
+  claim telegram.dialect == :cambodia and at == telegram.body().size - 1
+
+  previous = placing.kind_before(body, at)
+  placing.nothing_is_dropped(body)
+  prove body[at].kind == :rain
+  dialects.rain_is_apart(telegram.dialect, previous, body[at].digit)
+  agree_until_rain(telegram, body, dry, at)
+  prove dry[at].kind == :rain
+  dialects.rain_comes_once(telegram.dialect, :rain, dry[at + 1].digit)
+  prove dry[at + 1].digit == body[at].digit
+  if at + 2 < dry.size {
+    dialects.rain_is_apart(telegram.dialect, :evaporation, dry[at + 2].digit)
+  }
+}
+
+proof fn no_rain_is_invented(telegram: Telegram, gauges: Gauges, record: Gauge, of_body: Added) {
+  require telegram.is_possible(), telegram.accounts_for(telegram.body().size, record, of_body)
+  require telegram.station() is some(station) and gauges.get(station) == record
+  claim telegram.invents_no_rain(gauges, of_body.readings + telegram.implied_rain(record))
+
+  has_one_rain(telegram, telegram.body().size, record, of_body)
+  prove every at in 0..telegram.body().size, body: List<Sent>, dry: List<Sent> {
+    if telegram.could_be(body) and telegram.is_dry_form_of(dry) and telegram.must_be(at, :rain) {
+      telegram.dialect == :cambodia and at == telegram.body().size - 1
+    }
+  } by {
+    false_rain_is_last(telegram, body, dry, at)
+  }
 }

@@ -74,3 +74,30 @@ pub proof fn rain_comes_once(dialect: Dialect, previous: Kind, digit: Digit) {
 
   prove has_rain_in_order
 }
+
+pub fn Dialect.kind_before_rain(self) -> Kind {
+  if self == :thailand { :heading } else { :section_sign }
+}
+
+// Rain has one place in a body. Only Cambodia's evaporation, which ends its body, has rain's digit
+// and could move into that place.
+fn keeps_rain_apart(dialect: Dialect, previous: Kind, digit: Digit) -> Bool {
+  kind = dialect.next(previous, digit) else return true
+  if dialect == :cambodia and previous == :evaporation { return false }
+  if previous != dialect.kind_before_rain() { return kind != :rain }
+  if kind != :rain { return not dialect.may_come_before_rain(kind) }
+  alike = dialect.next(:rain, digit) else return true
+  dialect == :cambodia and alike == :evaporation
+}
+
+const has_rain_apart: Bool = Dialect.all.all(
+  dialect => Kind.all.all(
+    previous => digits.all(digit => keeps_rain_apart(dialect, previous, digit))
+  )
+)
+
+pub proof fn rain_is_apart(dialect: Dialect, previous: Kind, digit: Digit) {
+  claim keeps_rain_apart(dialect, previous, digit)
+
+  prove has_rain_apart
+}

@@ -29,7 +29,7 @@ spec fn is_whole(body: [Sent], dialect: Dialect, clues: [Clue]) -> Bool {
   could_leave(body, dialect, clues, 0) and not clues.has(unreadable)
 }
 
-proof fn nothing_is_dropped(body: [Sent]) {
+pub proof fn nothing_is_dropped(body: [Sent]) {
   require arrived(body, body.size) == body.size
   claim every index in 0..body.size { arrived(body, index) == index and not body[index].is_dropped }
 }

@@ -69,11 +69,17 @@ spec fn Telegram.is_sign(self, at: Int) -> Bool {
   group % 11_111 == 0 and @dialect.is_sign_digit(group / 10_000)
 }
 
+// A marked Cambodian station's rain could be its evaporation, if it's the last group in its body.
+spec fn Telegram.is_unsure_rain(self, at: Int, record: Gauge) -> Bool {
+  record.omits_dry_rain and @dialect == :cambodia and at == @body().size - 1 and @must_be(at, :rain)
+}
+
 // A reading has its own telegram's station and time, and its own group's measurement and value.
 // It's checked if its telegram is whole, unless it was restored from a level that wasn't checked.
 spec fn Telegram.gives(self, at: Int, reading: Reading, record: Gauge) -> Bool {
   group = @body().get(at)?.group else return false
-  @station() == reading.station
+  not @is_unsure_rain(at, record)
+    and @station() == reading.station
     and envelope.time_in(@dialect, @groups()) == reading.time
     and reading.is_checked
       == (envelope.is_whole(@groups())
@@ -104,11 +110,13 @@ spec fn is_value_of(
   }
 }
 
-// A word of an undamaged body is doubted only if it's a short level that can't be restored.
+// A word of an undamaged body is doubted only if it's a short level that can't be restored, or rain
+// that could be evaporation.
 spec fn Telegram.may_doubt(self, at: Int, reason: Reason, record: Gauge) -> Bool {
   match reason {
     :garbled => @clues().get(at) == placing.unreadable
-    :meaning_unsure | :next_to_gap => @is_damaged()
+    :meaning_unsure => @is_damaged() or @is_unsure_rain(at, record)
+    :next_to_gap => @is_damaged()
     :too_many_digits | :no_last_level | :no_level_fits | :several_levels_fit => {
       group = @body().get(at)?.group else return false
       time = envelope.time_in(@dialect, @groups()) else return false
