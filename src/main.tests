@@ -1080,3 +1080,44 @@ test "in a damaged Cambodian body too, rain is unsure just when it's the last gr
     """
   expect_rain(feed, readings, doubts)
 }
+
+test "an outage that joins a report to its correction doesn't turn their rain into a zero"
+    with scenarios {
+  // These were sent as 10995 33120 99999 10125, and then 10995 99999 10125 40300.
+  feed = """
+    LAO 01027 51201 07074 10995 33120 40300 51201 07074 78996=
+    LAO 01027 51201 08071 11012 51201 08071 30583=
+    """
+  readings = """
+    51201,2027-01-08T00:00:00Z,level,10.120,m,observed,yes
+    51201,2027-01-08T00:00:00Z,rain,0.000,mm,implied,yes
+    """
+  doubts = """
+    1,10995,51201,next_to_gap
+    1,33120,51201,meaning_unsure
+    1,40300,51201,meaning_unsure
+    1,,51201,dropped
+    """
+  expect_rain(feed, readings, doubts)
+}
+
+test "a zero is implied only if its telegram's sum is checked, which noise doesn't prevent"
+    with scenarios {
+  feed = """
+    LAO 01027 51201 07072 10995 33?20 51201 07072 61688=
+    THA 01570 61301 07072 55555 10900 61301 07072 04?71=
+    LAO 01027 51201 08071 20012 XX 51201 08071 39583=
+    """
+  readings = """
+    51201,2027-01-07T00:00:00Z,level,9.950,m,observed,no
+    61301,2027-01-07T00:00:00Z,level,9.000,m,observed,no
+    51201,2027-01-08T00:00:00Z,level,10.120,m,restored,no
+    51201,2027-01-08T00:00:00Z,rain,0.000,mm,implied,yes
+    """
+  doubts = """
+    1,33?20,51201,garbled
+    2,04?71,61301,garbled
+    3,XX,,garbled
+    """
+  expect_rain(feed, readings, doubts)
+}
