@@ -3,6 +3,7 @@
 import ./decoder { Decoder }
 import ./dialects { Dialect, Kind }
 import ./findings { Doubt, Findings, Reading }
+import ./placing
 import ./samples { all_bodies, decode, gauges, telegram }
 import ./stations
 import ./units { Measurement }
@@ -326,6 +327,37 @@ test "wherever the line goes dead in a marked station's telegram, no rain turns 
     for from in 0..sent.size {
       for to in from + 1..=sent.size {
         expect scene.implies_nothing_false(sent[..from] + sent[to..])
+      }
+    }
+  }
+}
+
+// What's left if the line goes dead at any group of one body, and comes back at any of the other.
+fn joins(first: Sent, second: Sent) -> List<Text> {
+  start = first.text.words().list()
+  end = second.text.words().list()
+  var found = List<Text>()
+  for from in 4..=start.size - 4 {
+    for to in 4..=end.size - 4 { found.push((start[..from] + end[to..]).join(" ") + "\n") }
+  }
+
+  found
+}
+
+test "if an outage joins two telegrams of one hour, only a dry one that's intact implies a zero" {
+  set_time_limit(120s)
+  dialect = each(Dialect.all)
+  size = each(0..=placing.max_groups)  // With different sizes, the closing gives the join away.
+  bodies = all_bodies(dialect).filter(body => body.size == size)
+  sent = bodies.map(body => send(station_in(dialect), body, 2))
+  var feed_decoder = Decoder.new(marked_gauges)
+  for first in sent {
+    for second in sent {
+      dry = [first, second].filter(one => not one.dry_day.is_empty())
+      for feed in joins(first, second) {
+        is_due = dry.any(one => one.text.words().list() == feed.words().list())
+        found = samples.decode_with(edit feed_decoder, feed)
+        expect found.readings.any(reading => reading.value == :implied) == is_due
       }
     }
   }

@@ -258,6 +258,7 @@ proof fn has_one_rain(telegram: Telegram, count: Int, record: Gauge, found: Adde
 proof fn rain_is_sound(telegram: Telegram, gauges: Gauges, record: Gauge, of_body: Added) {
   require telegram.is_possible(), telegram.accounts_for(telegram.body().size, record, of_body)
   require telegram.station() is some(station) and gauges.get(station) == record
+  require envelope.is_sound(telegram.dialect, telegram.groups())
   claim telegram.has_sound_rain(gauges, of_body.readings + telegram.implied_rain(record))
 
   has_one_rain(telegram, telegram.body().size, record, of_body)

@@ -249,16 +249,20 @@ spec fn Telegram.other_doubts(self) -> [Doubt] {
     + range_list(0, @dropped()).map(_ => gap)
 }
 
-// A telegram never gives two rain readings. One that's implied is a marked station's, and never
-// stands for a rain group that was sent, whatever became of that group.
+// A telegram never gives two rain readings. One that's implied is a marked station's, is borne out
+// by a sum that's right, and never stands for a rain group that was sent, whatever became of that.
 spec fn Telegram.has_sound_rain(self, gauges: Gauges, readings: [Reading]) -> Bool {
   readings.count(reading => reading.measurement == :rain) <= 1 and every reading in readings {
     if reading.value == :implied {
-      gauges.get(reading.station)?.omits_dry_rain == true and every body: List<Sent> {
-        if @could_be(body) {
-          every sent in body { sent.kind != :rain }
+      gauges.get(reading.station)?.omits_dry_rain == true
+        and reading.is_checked
+        and envelope.is_whole(@groups())
+        and envelope.is_sound(@dialect, @groups())
+        and every body: List<Sent> {
+          if @could_be(body) {
+            every sent in body { sent.kind != :rain }
+          }
         }
-      }
     }
   }
 }
