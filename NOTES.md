@@ -1,15 +1,14 @@
 # Notes
 
 ## Open questions
-- **Should a damaged telegram that may have lost its rain group get an implied zero?** No rain group
-  arrived, so the ticket's words could be read to give one. But it may have rained, and rule 3
-  forbids that zero. So it gets no rain row, and its damage is listed as before.
+None.
 
 ## Rules that must always hold
 1. A garbled or dropped group never puts another value under the wrong measurement. A second,
    unseen fault in the same telegram can, so that telegram's readings are marked as unchecked.
 2. A garbled or dropped group never puts a value under the wrong station.
-3. A missing reading is never reported as zero, or as any other number.
+3. A missing reading is never reported as zero, or as any other number. Every implied zero is
+   checked.
 4. Omitted digits are restored only when exactly one level lies within the station's allowed change
    of its last level.
 5. No value that arrives is lost in silence: it becomes a reading, or it's listed as doubtful.
@@ -28,8 +27,8 @@
     rain.
 
 ## Other rules
-- A marked station's telegram gets an implied zero just when it's read and can't have been sent with
-  a rain group. A damaged one gets it too, if none of its lost or unsure groups could be the rain.
+- A group that only begins like a sign, such as Laos's `91234`, is garbled but counts in the sum. If
+  that's right, a marked station still gets its zero, unless a group could have been the rain.
 - The mark is exactly `yes`, `no` or empty, in small letters and with no spaces around it.
 - The allowed change is per day: it's the daily one times the days since the last level, before or
   after it. Part of a day counts as a whole one, and so does no time at all.

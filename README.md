@@ -42,14 +42,14 @@ When a marked station's telegram has no rain group, a zero follows its other rea
 
     51201,2027-01-07T00:00:00Z,rain,0.000,mm,implied,yes
 
-It has the telegram's own station, time and mark under `checked`, and it isn't a doubt. That goes
-for every dialect, for an empty body, and for a late or repeated telegram. So a station that reports
+It has the telegram's own station and time, it's always checked, and it isn't a doubt. That goes for
+every dialect, for an empty body, and for a late or repeated telegram. So a station that reports
 twice in a day can have two rain rows for it. A telegram that's refused gets none, and rain that
 wasn't taken is still `missing`.
 
-**A damaged telegram gets no zero if it could have been sent with a rain group,** since it may have
-rained. So `10995 99999 10?25` from Laos has no rain row. But `10995 33?20` had no room for one, and
-gets a zero that's marked `no`.
+**A telegram whose sum can't be checked never gets a zero,** since it may have rained. That holds
+even if it seems to have had no room for rain, like `10995 33?20` from Laos, because an outage can
+join the start of one telegram to the end of another, and lose the rain of both.
 
 **A marked Cambodian station's rain is doubted if it's the last group in its body.** Rain and
 evaporation both begin with `0` there, so `77777 00042` could be 42 mm of rain, or a dry day's
@@ -176,8 +176,7 @@ temperature is written as the water's. If you can't take that risk, keep only th
 `yes` under `checked`.
 
 Even in a whole telegram, the sum doesn't show two changes that cancel out, or two groups that
-change places. Any of these unseen faults can also hide a rain group, and so give a marked station a
-false zero.
+change places. Either can also hide a rain group, and so give a marked station a false zero.
 
 ## What's proved
 These hold from the words of a feed to the readings and doubts that are handed over to be written.
@@ -191,8 +190,9 @@ and all of them are numbers.
   as it was sent. None comes from a group that was sent just before a dropped one.
 - **Missing readings.** A reading is missing just when its group ends in `9999` or `////`.
 - **Dry days.** A telegram that's read gives implied rain, after its other readings, just when its
-  station is marked and it can't have been sent with a rain group. So none stands for a rain group
-  that was dropped, unreadable or doubted. No telegram gives two rain readings.
+  station is marked, it's whole and it can't have been sent with a rain group. So every implied zero
+  is checked, and none stands for a rain group that was dropped, unreadable or doubted. No telegram
+  gives two rain readings.
 - **Evaporation.** If a marked station leaves the rain group out of a body, and the rest arrives
   undamaged, none of its groups is written as rain. That holds in every dialect.
 - **Short levels.** A restored level is the only one that has its digits and lies within the allowed
@@ -221,7 +221,7 @@ and all of them are numbers.
 
 The proofs about measurements and dry days take it that a telegram was sent as its dialect's table
 says, and that its groups were only dropped or made unreadable. So a value, a measurement or a date
-can still be wrong, or a dry day false, if:
+can still be wrong if:
 - A telegram isn't whole, and a word was added or a digit turned into another.
 - An outage joins the start of one telegram to the end of another that has the same station, day,
   hour and number of groups.
@@ -229,7 +229,8 @@ can still be wrong, or a dry day false, if:
 - A Cambodian station sends the air's temperature with no water's, or one that isn't marked sends
   evaporation with no rain group before it.
 
-In the first two cases the readings have `no` under `checked`. In the last two they can have `yes`.
+In the first two cases the readings have `no` under `checked`. In the last two they can have `yes`,
+and in the third an implied zero can be false.
 
 ## What's only tested
 - **Splitting the feed into words** is compared with a plain version. Just the helpers that read
@@ -256,12 +257,14 @@ In the first two cases the readings have `no` under `checked`. In the last two t
 The tests also send every body of every dialect, turn each of its words into some 40 other things,
 and cut every run of bytes out of a sample of feeds, in which no station reports twice for one hour.
 No false reading may come out. With the changed words, and with each cut of a full telegram, every
-value has to be a reading or a doubt. A plain model follows the stations' last levels, and adding a
-late level may change no other. If the whole telegrams are in order, no checked reading may change
-when the damaged ones are taken away. In any order, it has to be one that the whole telegrams give
-from one of them onward. A script sends 300,000 telegrams from 50,000 stations through the built
-program, with a tenth of them damaged, and then again in six runs that share a levels file, and with
-half of the stations marked.
+value has to be a reading or a doubt. Every two bodies of one size are also joined between any of
+their groups, as if sent for the same hour, and only an intact dry telegram may give a zero.
+
+A plain model follows the stations' last levels, and adding a late level may change no other. If the
+whole telegrams are in order, no checked reading may change when the damaged ones are taken away. In
+any order, it has to be one that the whole telegrams give from one of them onward. A script sends
+300,000 telegrams from 50,000 stations through the built program, with a tenth of them damaged, and
+then again in six runs that share a levels file, and with half of the stations marked.
 
 The built program's speed and memory were measured by hand. Twelve million such telegrams (880 MB)
 take 5 to 8 seconds on one core, or 13 to 18 with `--doubts`, which syncs its file as it goes.

@@ -127,10 +127,11 @@ fn Telegram.decode(self, edit gauges: Gauges, edit found: Findings) {
   proof no_rain_is_invented(self, old gauges, record, of_body)
 }
 
-// A rain group that may have been lost on the way wasn't left out, so it implies nothing.
+// Without its sum, a telegram may be the ends of two, with their rain lost in between. Even with
+// it, a group that only begins like a sign may have been the rain.
 fn imply_dry_day(opened: Envelope, places: Placing, edit found: Findings) {
-  if places.may_have(:rain) { return }
   Envelope { station, time, is_checked, .. } = opened
+  if not is_checked or places.may_have(:rain) { return }
   found.readings.push(Reading { station, time, measurement: :rain, value: :implied, is_checked })
 }
 

@@ -149,10 +149,14 @@ test "a dry telegram implies nothing either, if what it lost could have been rai
     == []
 }
 
-test "damage that can't have been to a rain group leaves the implied zero unchecked" {
-  expect rain_if_marked(telegram(51_201, "33120 40254").replace("33120", each("33?20", "")))
-    == [(:implied, false)]
-  expect rain_if_marked("LAO 01027 51201 07070 51201 07070 1756?=") == [(:implied, false)]
+test "a telegram whose sum can't be checked implies nothing, even if it had no room for rain" {
+  expect rain_if_marked(telegram(51_201, "33120 40254").replace("33120", each("33?20", ""))) == []
+  expect rain_if_marked("LAO 01027 51201 07070 51201 07070 1756?=") == []
+}
+
+test "with a right sum, a false sign keeps the zero back only if it could have been the rain" {
+  expect rain_if_marked(telegram(51_201, "99999 91234")) == []
+  expect rain_if_marked(telegram(51_201, "10845 91234")) == [(:implied, true)]
 }
 
 test "a garbled sum is listed" {

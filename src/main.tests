@@ -981,15 +981,13 @@ test "a refused telegram implies nothing, but one with a doubtful level does" wi
   })
 }
 
-test "a damaged telegram implies an unchecked zero, unless it may have lost its rain"
-    with scenarios {
+test "a damaged telegram implies no zero, whether or not it had room for rain" with scenarios {
   feed = """
     LAO 01027 51201 07072 10995 33?20 51201 07072 61688=
     LAO 01027 51201 08073 10995 99999 10?25 51201 08073 40694=
     """
   readings = """
     51201,2027-01-07T00:00:00Z,level,9.950,m,observed,no
-    51201,2027-01-07T00:00:00Z,rain,0.000,mm,implied,no
     51201,2027-01-08T00:00:00Z,level,9.950,m,observed,no
     """
   expect_rain(feed, readings, doubts: "1,33?20,51201,garbled\n2,10?25,51201,garbled")

@@ -231,13 +231,13 @@ spec fn Telegram.is_listed_in(self, doubts: [Doubt]) -> Bool {
   }
 }
 
-// This follows the body's readings, if the station is marked and no rain group can have been sent.
+// This follows the body's readings, if the station is marked, the telegram is whole and no rain
+// group can have been sent.
 spec fn Telegram.implied_rain(self, record: Gauge) -> [Reading] {
   station = @station() else return []
   time = envelope.time_in(@dialect, @groups()) else return []
-  if not record.omits_dry_rain or @may_have_rain() { return [] }
-  is_checked = envelope.is_whole(@groups())
-  [Reading { station, time, measurement: :rain, value: :implied, is_checked }]
+  if not record.omits_dry_rain or not envelope.is_whole(@groups()) or @may_have_rain() { return [] }
+  [Reading { station, time, measurement: :rain, value: :implied, is_checked: true }]
 }
 
 // These follow the body's: one for a garbled sum, and one for each group that was dropped.
