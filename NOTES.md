@@ -5,7 +5,9 @@ None.
 
 ## Rules that must always hold
 1. A garbled or dropped group never puts another value under the wrong measurement. A second,
-   unseen fault in the same telegram can, so that telegram's readings are marked as unchecked.
+   unseen fault in the same telegram can. So can one outage that joins two telegrams with the same
+   station, day, hour and number of groups, and so can two outages close together, since what
+   arrives looks just like a dropped group. In each case the readings are marked as unchecked.
 2. A garbled or dropped group never puts a value under the wrong station.
 3. A missing reading is never reported as zero, or as any other number. Every implied zero is
    checked.

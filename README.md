@@ -172,8 +172,17 @@ after it until the station sends a full level that isn't late, in a whole telegr
 
 **A second, unseen fault in such a telegram can give a wrong value, or put a value under the wrong
 measurement.** If Cambodia's `00995 30250 30310` arrives as `0099? 20250 30310`, the air's
-temperature is written as the water's. If you can't take that risk, keep only the readings that have
-`yes` under `checked`.
+temperature is written as the water's.
+
+**Outages can also put a value under the wrong measurement, marked `no`,** since what arrives looks
+just like a dropped group. There are two ways:
+- One outage joins two telegrams that have the same station, day, hour and number of groups. If Laos
+  sends `99999 10125 40300` and then `10995 33120 40254`, and `99999 40254` is left, the water's
+  temperature is written as the air's.
+- Two outages come close together. If Laos's `99999 10125 20042 40300` arrives as
+  `99999 25042 40300`, the rain's last digits go into 504.2 mm of evaporation.
+
+If you can't take these risks, keep only the readings that have `yes` under `checked`.
 
 Even in a whole telegram, the sum doesn't show two changes that cancel out, or two groups that
 change places. Either can also hide a rain group, and so give a marked station a false zero.
@@ -225,12 +234,13 @@ can still be wrong if:
 - A telegram isn't whole, and a word was added or a digit turned into another.
 - An outage joins the start of one telegram to the end of another that has the same station, day,
   hour and number of groups.
+- Two outages close together leave a group that's made of others' digits.
 - Two groups change places, or two changes cancel out in the sum.
 - A Cambodian station sends the air's temperature with no water's, or one that isn't marked sends
   evaporation with no rain group before it.
 
-In the first two cases the readings have `no` under `checked`. In the last two they can have `yes`,
-and in the third an implied zero can be false.
+In the first three cases the readings have `no` under `checked`, and no zero is implied. In the last
+two they can have `yes`, and after a swap or changes that cancel out, an implied zero can be false.
 
 ## What's only tested
 - **Splitting the feed into words** is compared with a plain version. Just the helpers that read

@@ -89,6 +89,20 @@ test "a second fault can put a value under the wrong measurement, but never as c
   expect decode_feed(feed).readings.all(reading => not reading.is_checked)
 }
 
+test "an outage that joins two telegrams of one hour can misplace a value, but not as checked" {
+  weather = telegram(51_201, "99999 10125 40300")
+  river = telegram(51_201, "10995 33120 40254")
+  feed = weather.cut_text("10125").0 + (river.cut_text("33120 ").1 else "")
+  expect values(feed) == [(:air_temperature, :observed(25_400))]
+  expect decode_feed(feed).readings.all(reading => not reading.is_checked)
+}
+
+test "two outages close together can misplace a value, but not as checked" {
+  feed = telegram(51_201, "99999 10125 20042 40300").replace(" 101", " ").replace(" 20", "")
+  expect values(feed) == [(:evaporation, :observed(504_200)), (:air_temperature, :observed(30_000))]
+  expect decode_feed(feed).readings.all(reading => not reading.is_checked)
+}
+
 test "rain isn't taken for a level when its section's sign is lost" {
   feed = telegram(51_201, "99999 10125")
   expect values(feed.replace("99999 ", "")) == []
