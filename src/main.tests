@@ -604,6 +604,19 @@ test "a bad levels file is refused by its line, and left as it was" with scenari
   })
 }
 
+test "a levels file with a column of notes is refused, and keeps them" with scenarios {
+  noted = "station,time,level_m,checked,note\n51201,2027-01-07T00:00:00Z,9.950,yes,by telephone\n"
+  with_tool(() => {
+    write_file("stations", marked_stations)
+    write_file("levels.csv", noted)
+    expect run_command(with_levels, input: "LAO 01027 51201 08071 20012 51201 08071 39583=\n")
+      == refusal(
+        "levels.csv: line 1: the only columns allowed are station, time, level_m and checked"
+      )
+    expect read_file("levels.csv") == noted
+  })
+}
+
 test "the levels file can't be an input or the doubts file, or a folder" with scenarios {
   with_tool(() => {
     for input in ["feed", "./stations"] {
