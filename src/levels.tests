@@ -158,3 +158,37 @@ test "a column can't be missing from the header or from a row" {
   expect parse(text) fails BadLine { line: 1, problem: :missing_column }
   expect parse(header + "51201,2027-01-07T00:00:00Z,9\n") fails csv.ParseError { line: 2, .. }
 }
+
+// Where a column goes among the others, its name and its cell.
+data Column { place: u8, name: Text, cell: Text }
+
+fn file_with(columns: [Column]) -> Text {
+  ordered = columns.sorted_by(column => column.place)
+  var out = csv.Writer.for_programs(',')
+  out.write_row(ordered.map(column => column.name))
+  out.write_row(ordered.map(column => column.cell))
+  out.take_text()
+}
+
+fn sorted_cells(text: Str) -> List<Text> { csv.rows(text, ',').flat_map(row => row).sorted() }
+
+test "whatever its columns, a file is refused by its line or has every cell written back" (
+  places: [u8; 4],
+  others: List<Column>,
+) {
+  own = [
+    Column { place: places[0], name: "station", cell: "51201" },
+    Column { place: places[1], name: "time", cell: "2027-01-07T00:00:00Z" },
+    Column { place: places[2], name: "level_m", cell: "9.950" },
+    Column { place: places[3], name: "checked", cell: "yes" },
+  ]
+
+  text = file_with(own + others)
+  levels = parse(text) catch fault {
+    expect not others.is_empty()
+      and fault is BadLine { line: 1, .. } | csv.ParseError { line: 1, .. }
+    return
+  }
+
+  expect sorted_cells(to_csv(levels).utf8_lossy()) == sorted_cells(text)
+}
