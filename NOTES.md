@@ -61,7 +61,7 @@ None.
 - A feed that's a file is read as far as it went when it was opened. To follow one, pipe it in.
 - A station can be listed only once, with an allowed change from 0 to 99,999.
 - `--doubts` takes a file, and not a named pipe, the feed or the stations file.
-- The levels file's columns are found by name. Any others are ignored, and aren't written back.
+- The levels file's four columns are found by name, and are written back in their usual order.
 - A level in that file is digits, with a minus sign or not, and any point has digits on both sides.
   No cell may have spaces around it. A time may have any minutes and seconds, but no leap second.
 - The row of a station that isn't listed is checked and rounded like any other.

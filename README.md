@@ -88,9 +88,11 @@ rounded to the nearest step of the station's dialect, and a tie goes to the high
 `no` if the levels that are restored from it should count as unchecked.
 
 The reader exits with 2, before it reads any feed or changes the file, if:
-- The file is bad, and then it names the line. That's a missing column, a station that's there twice
-  or is in no country, a wrong time, level or mark, a level that the dialect couldn't send in full,
-  or a level or a mark without the other.
+- The file is bad, and then it names the file and the line. That's a missing column, a station
+  that's there twice or is in no country, a wrong time, level or mark, a level that the dialect
+  couldn't send in full, or a level or a mark without the other.
+- The file has any column besides its own four, even an empty one, since a save would erase it.
+  That's bad too, so keep notes somewhere else. The four may come in any order.
 - The file can't be read, or is in use by another run.
 - It's also the feed, the stations file, the doubts file or where the output is redirected.
 

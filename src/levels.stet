@@ -73,6 +73,7 @@ fn millimeters_of(dialect: Dialect, level: Level) -> Thousandths {
 
 pub table Problem    | message: LogLine {
   missing_column     | "the columns have to include station, time, level_m and checked"
+  other_column       | "the only columns allowed are station, time, level_m and checked"
   no_country         | "the station is in no country"
   station_twice      | "the station is there twice"
   bad_time           | "the time has to be real, and written as 2027-01-07T00:00:00Z"
@@ -95,9 +96,13 @@ pub fn parse(contents: [u8]) -> Levels fails BadLine | csv.ParseError {
   // A byte that isn't UTF-8 spoils only its own cell, which then has a line to report.
   text = contents.utf8_lossy()
   var rows = csv.named_reader(text, ',')
-  if not ["station", "time", "level_m", "checked"].all(name => rows.names.has(name)) {
+  columns = ["station", "time", "level_m", "checked"]
+  if not columns.all(name => rows.names.has(name)) {
     fail BadLine { line: rows.line, problem: :missing_column }
   }
+
+  // The next save would erase any other column.
+  if rows.names.size > columns.size { fail BadLine { line: rows.line, problem: :other_column } }
 
   while rows.next() {
     (station, last) = read_row(rows) catch problem { fail BadLine { line: rows.line, problem } }

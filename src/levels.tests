@@ -47,11 +47,9 @@ test "a file with no bytes or no rows has no levels" {
 
 test "a spreadsheet's file is read, with its columns in any order" {
   levels = parse(concat([
-    "\u{feff}checked,name,level_m,time,station\r\n",
-    "no,\"Paks",
-    [0xe9],
-    ", Laos\",\"9.95\",2027-01-07T00:00:00Z,51201\r\n\r\n",
-    ",,,2027-01-07T00:00:59Z,41001",
+    "\u{feff}checked,level_m,time,station\r\n",
+    "no,\"9.95\",2027-01-07T00:00:00Z,51201\r\n\r\n",
+    ",,2027-01-07T00:00:59Z,41001",
   ]))
 
   expect levels.size == 2 and levels.get(51_201) == known(995, is_checked: false)
@@ -157,6 +155,27 @@ test "a column can't be missing from the header or from a row" {
   text = each("\n", "station,time,level_m\n", "51201,2027-01-07T00:00:00Z,9,yes\n")
   expect parse(text) fails BadLine { line: 1, problem: :missing_column }
   expect parse(header + "51201,2027-01-07T00:00:00Z,9\n") fails csv.ParseError { line: 2, .. }
+}
+
+test "no other column is allowed, even if it's empty or has no name" {
+  name = each("note", "", "Checked")
+  row = each("", "51201,2027-01-07T00:00:00Z,9,yes,\n")
+  expect parse("\nstation,time,level_m,checked,{name}\n{row}") fails BadLine {
+    line: 2,
+    problem: :other_column,
+  }
+
+  expect parse(header + "51201,2027-01-07T00:00:00Z,9,yes,{name}\n") fails csv.ParseError {
+    line: 2,
+    ..,
+  }
+}
+
+test "a byte that isn't UTF-8 is refused by its line" {
+  expect parse(concat([header, "51201,2027-01-07T00:00:00Z,9,y", [0xe9], "s\n"])) fails BadLine {
+    line: 2,
+    problem: :bad_mark,
+  }
 }
 
 // Where a column goes among the others, its name and its cell.
