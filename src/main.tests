@@ -1132,3 +1132,20 @@ test "a zero is implied only if its telegram's sum is checked, which noise doesn
     """
   expect_rain(feed, readings, doubts)
 }
+
+test "a stations file whose mark's column has capitals or spaces is refused" with scenarios {
+  stations_file = each(
+    "station,allowed_change_cm_per_day,Rain_left_out_if_dry\n51201,50,yes\n",
+    "station,rain_left_out_if_dry ,allowed_change_cm_per_day\n51201,yes,50\n",
+  )
+  with_tool(() => {
+    write_file("stations", stations_file)
+    expect run_command(
+      "--stations stations",
+      input: "LAO 01027 51201 07071 10995 51201 07071 28566=",
+    )
+      == refusal(
+        "stations: line 1: write rain_left_out_if_dry in small letters, with no spaces around it"
+      )
+  })
+}
