@@ -39,3 +39,53 @@ test "any other mark is refused by its column and line" {
     ..,
   }
 }
+
+table Space | text: Str {
+  plain     | " "
+  tab       | "\t"
+  no_break  | "\u{a0}"
+}
+
+// A way to type the name of the mark's column, and whether it goes before the other columns.
+data Spelling { before: List<Space>, capitals: List<u8>, after: List<Space>, is_first: Bool }
+
+fn Spelling.name(self) -> Text {
+  var letters = copy "rain_left_out_if_dry".bytes
+  for place in @capitals {
+    edit letter = letters[Int(place) % letters.size]
+    letter = letter.upper_ascii()
+  }
+
+  @before.map(space => space.text).join("")
+    + letters.utf8_lossy()
+    + @after.map(space => space.text).join("")
+}
+
+test "however its column is typed, a mark counts or the file is refused with the right name" (
+  spellings: List<Spelling>,
+) {
+  var names = "station,allowed_change_cm_per_day", row = "51201,50"
+  for spelling in spellings {
+    names = if spelling.is_first {
+      "{spelling.name()},{names}"
+    } else {
+      "{names},{spelling.name()}"
+    }
+
+    row = if spelling.is_first { "yes,{row}" } else { "{row},yes" }
+  }
+
+  is_right = spellings.all(spelling => spelling.name() == "rain_left_out_if_dry")
+  gauges = parse("{names}\n{row}\n") catch fault {
+    if is_right {
+      expect spellings.size > 1 and fault is csv.ParseError { line: 1, kind: :duplicate_column }
+    } else {
+      expect "{fault}".contains("line 1") and "{fault}".contains("rain_left_out_if_dry")
+    }
+
+    return
+  }
+
+  expect gauges.get(51_201)?.omits_dry_rain == not spellings.is_empty()
+  expect is_right
+}
