@@ -32,6 +32,8 @@ None.
 - A group that only begins like a sign, such as Laos's `91234`, is garbled but counts in the sum. If
   that's right, a marked station still gets its zero, unless a group could have been the rain.
 - The mark is exactly `yes`, `no` or empty, in small letters and with no spaces around it.
+- Around the name `rain_left_out_if_dry`, a tab, a no-break space or any other white space counts as
+  a space, and so makes the stations file bad.
 - The allowed change is per day: it's the daily one times the days since the last level, before or
   after it. Part of a day counts as a whole one, and so does no time at all.
 - Without `--levels`, last levels don't outlive a run, and nor do the stations' times. After a

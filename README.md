@@ -38,6 +38,11 @@ Some stations send no rain group when no rain has fallen. Mark them with `yes` i
 `no`, an empty cell or no such column leaves a station unmarked. For anything else, the reader names
 the column and the line, and exits with 2 before it writes any readings.
 
+If a column's name differs from `rain_left_out_if_dry` only by capitals, or by spaces around it, the
+file is bad, even if the right column is there too. The reader gives the right name and the line,
+writes nothing to standard output, and exits with 2. Other columns are ignored, so **any other
+misspelling goes unnoticed:** with `rain_left_out_when_dry`, no station is marked.
+
 When a marked station's telegram has no rain group, a zero follows its other readings:
 
     51201,2027-01-07T00:00:00Z,rain,0.000,mm,implied,yes
@@ -249,8 +254,8 @@ two they can have `yes`, and after a swap or changes that cancel out, an implied
   five digits as their value, and `////` as 9999, are proved.
 - **The tables and times.** The proofs use the program's own call signs, state tables, signs, units
   and factors, and its way of reading a heading's time. Tests say that those are right.
-- **Reading the stations file,** including which stations it marks, though it's proved that it gives
-  no station a last level.
+- **Reading the stations file,** including which stations it marks and which column names it
+  refuses, though it's proved that it gives no station a last level.
 - **Marking a station changes nothing else.** Whole and damaged feeds are read with and without the
   marks. Apart from implied zeros and Cambodia's unsure rain, they have to give the same readings,
   doubts and last levels.

@@ -1,6 +1,7 @@
 // The list of stations, which gives each one's allowed change, and whether it leaves out a dry
 // day's rain.
 import csv
+import unicode
 import ./dialects { Dialect }
 import ./gauge { DailyChange, Gauge }
 import ./words { Group, first_digit }
@@ -31,6 +32,25 @@ ListedTwice is Shown {
   fn text(self) -> LogLine { "station {@station} is listed twice" }
 }
 
+const mark_column = "rain_left_out_if_dry"
+
+pub data MistypedColumn { line: Size }
+
+MistypedColumn is Shown {
+  fn text(self) -> LogLine {
+    "line {@line}: write {mark_column} in small letters, with no spaces around it"
+  }
+}
+
+// The mark's column is optional and others are ignored, so a near miss would mark no station.
+fn check_header(text: Str) {
+  var rows = csv.reader(text, ',')
+  if not rows.next() { return }
+  if rows.row.any(name => name != mark_column and unicode.name_key(name) == mark_column) {
+    fail MistypedColumn { line: rows.line }
+  }
+}
+
 pub type Gauges = Map<Station, Gauge>
 
 pub fn parse(text: Str) -> Gauges {
@@ -41,8 +61,9 @@ pub fn parse(text: Str) -> Gauges {
     }
   }
 
+  check_header(text)
   var gauges: Gauges = Map()
-  options = csv.RecordOptions { allow_missing: ["rain_left_out_if_dry"] }
+  options = csv.RecordOptions { allow_missing: [mark_column] }
   for entry in csv.decode<Entry>(text, ',', options) {
     if gauges.has(entry.station) { fail ListedTwice { station: entry.station } }
     gauges[entry.station] = Gauge.new(

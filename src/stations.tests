@@ -40,6 +40,20 @@ test "any other mark is refused by its column and line" {
   }
 }
 
+test "a mistyped name is refused by its line, even beside the right one or with no rows" {
+  names = each(
+    " RAIN_LEFT_OUT_IF_DRY",
+    "\"rain_left_out_if_dry \"",
+    "Rain_left_out_if_dry,rain_left_out_if_dry",
+  )
+  expect parse("\u{feff}\r\n{names},{header}") fails MistypedColumn { line: 2 }
+}
+
+test "any other misspelling is just another column" {
+  name = each("rain left out if dry", "rain_left_out", "rain_left_out_if_dry_2", "Station")
+  expect parse("{name},{header}yes,51201,50\n").get(51_201)?.omits_dry_rain == false
+}
+
 table Space | text: Str {
   plain     | " "
   tab       | "\t"
@@ -47,9 +61,16 @@ table Space | text: Str {
 }
 
 // A way to type the name of the mark's column, and whether it goes before the other columns.
-data Spelling { before: List<Space>, capitals: List<u8>, after: List<Space>, is_first: Bool }
+data Spelling {
+  is_exact: Bool,
+  before: List<Space>,
+  capitals: List<u8>,
+  after: List<Space>,
+  is_first: Bool,
+}
 
 fn Spelling.name(self) -> Text {
+  if @is_exact { return "rain_left_out_if_dry" }
   var letters = copy "rain_left_out_if_dry".bytes
   for place in @capitals {
     edit letter = letters[Int(place) % letters.size]
