@@ -68,12 +68,34 @@ To avoid the doubt:
 
 ## Keeping the levels from one run to the next
 By itself, each run starts with no last levels. With `--levels`, it starts from those in a file, and
-keeps that file up to date. So the daily run is:
+keeps that file up to date. So the daily run is this, with the day's own date:
 
+    day=2027-01-08
+    touch levels.csv
+    [ -e levels-before-$day.csv ] || cp levels.csv levels-before-$day.csv
     tmp/gauges --stations stations.csv --levels levels.csv --doubts doubts.csv today.txt > today.csv
 
-The first run creates the file. It has a row for each station that has a time, in order of station,
-and the last two fields are empty if the level was forgotten:
+**Don't run a day's feed again with the same levels file, since that can change a level.** The file
+then holds that day's last levels, so its earlier ones are late, and short ones are restored from
+the wrong end of the day. If a station goes from 9.00 m to a short 9.02 m, and then to a flood of
+10.00 m, the first run gives 9.020 for the morning. A second can give 10.020, checked, with exit
+code 0.
+
+**To repeat a day safely,** start from the copy that the daily run made, with that day's feed:
+
+    day=2027-01-08
+    cp levels-before-$day.csv levels-again.csv &&
+      tmp/gauges --stations stations.csv --levels levels-again.csv today.txt > today.csv
+
+You can do that any number of times. It changes neither the copy nor levels.csv, and its doubts go
+to standard error, so that doubts.csv doesn't get them twice. If the first run was cut short or the
+feed has been corrected, the next day needs the new levels. So once the repeat has exited with 0 or
+1, and only if no later day has been run and no run is using levels.csv:
+
+    cp levels-again.csv levels.csv
+
+The levels file may be missing or empty at first. It has a row for each station that has a time, in
+order of station, and the last two fields are empty if the level was forgotten:
 
     station,time,level_m,checked
     41001,2027-01-07T00:30:00Z,9.147,yes
@@ -262,7 +284,7 @@ two they can have `yes`, and after a swap or changes that cancel out, an implied
 - **The levels file.** That covers its text, its refusals and its lock, when it's saved, and that
   cutting a feed into runs changes nothing. Simulated kills, power failures and disk faults leave it
   whole and not ahead of the output. A script stalls real pipes, and where strace can run, checks
-  that the output is synced first.
+  that the output is synced first. It also runs the commands above for a day and for its repeat.
 - **Writing.** Each reading and doubt gets one row, however the feed is cut into reads, and even if
   it then fails or a signal comes, and implied rain is written as 0.000. Just the helper that writes
   a value is proved to write nothing for a missing one.
