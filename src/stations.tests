@@ -43,6 +43,7 @@ test "any other mark is refused by its column and line" {
 test "a mistyped name is refused by its line, even beside the right one or with no rows" {
   names = each(
     " RAIN_LEFT_OUT_IF_DRY",
+    "rain_left_out_if_dry\u{a0}",
     "\"rain_left_out_if_dry \"",
     "Rain_left_out_if_dry,rain_left_out_if_dry",
   )
