@@ -4,7 +4,7 @@ import ./decoder { Decoder }
 import ./dialects { Dialect, Kind }
 import ./findings { Doubt, Findings, Reading }
 import ./placing
-import ./samples { all_bodies, decode, gauges, telegram }
+import ./samples { all_bodies, decode, dry_day_gauges, gauges, telegram }
 import ./stations
 import ./units { Measurement }
 import ./words { Splitter, Word }
@@ -143,17 +143,6 @@ fn accounts_for_each_word(feed: [u8]) -> Bool {
   values == found.readings.size and not is_lost.has(true)
 }
 
-// The same stations. All but the neighbor, 51202, leave out a dry day's rain.
-const marked_gauges = stations.parse("""
-  station,allowed_change_cm_per_day,rain_left_out_if_dry
-  41001,50,yes
-  51201,50,yes
-  51202,50,no
-  61301,30,yes
-  71401,50,yes
-  81501,30,yes
-  """)
-
 // Cambodia's rain group is its number of millimeters.
 fn is_doubt_about(doubt: Doubt, rain: Fact) -> Bool {
   doubt.reason == :meaning_unsure
@@ -165,7 +154,7 @@ fn is_doubt_about(doubt: Doubt, rain: Fact) -> Bool {
 // and not read. It adds a zero to the middle telegram at most, and never if that was sent with a
 // rain group, even one that was missing.
 fn Scene.implies_nothing_false(self, feed: [u8]) -> Bool {
-  var plain = Decoder.new(gauges), marked = Decoder.new(marked_gauges)
+  var plain = Decoder.new(gauges), marked = Decoder.new(dry_day_gauges)
   var expected = samples.decode_with(edit plain, feed)
   var found = samples.decode_with(edit marked, feed)
   if expected.readings.find_where(reading => fact(reading) == @middle.unsure_rain) is some(at) {
@@ -210,7 +199,7 @@ test "every body of every dialect is read exactly" {
 
 test "every body with no rain group implies a dry day, if its station is marked" {
   for scene in scenes(each(Dialect.all)) {
-    var feed_decoder = Decoder.new(marked_gauges)
+    var feed_decoder = Decoder.new(dry_day_gauges)
     found = samples.decode_with(edit feed_decoder, scene.feed())
     sure = scene.middle.facts.filter(sent => sent != scene.middle.unsure_rain)
     expect found.readings.map(reading => fact(reading))
@@ -230,7 +219,7 @@ test "whatever else a marked station sends on a dry day, it's read truly or list
   for body in all_bodies(dialect) {
     // Leaving the rain out can give a body that the table doesn't have.
     dry = send(station, body.filter(group => group.1 != :rain), 2)
-    var feed_decoder = Decoder.new(marked_gauges)
+    var feed_decoder = Decoder.new(dry_day_gauges)
     found = samples.decode_with(edit feed_decoder, first.text + dry.text)
     truth = first.facts + dry.facts + dry.dry_day
     expect found.readings.all(reading => truth.has(fact(reading)))
@@ -350,7 +339,7 @@ test "if an outage joins two telegrams of one hour, only a dry one that's intact
   size = each(0..=placing.max_groups)  // With different sizes, the closing gives the join away.
   bodies = all_bodies(dialect).filter(body => body.size == size)
   sent = bodies.map(body => send(station_in(dialect), body, 2))
-  var feed_decoder = Decoder.new(marked_gauges)
+  var feed_decoder = Decoder.new(dry_day_gauges)
   for first in sent {
     for second in sent {
       dry = [first, second].filter(one => not one.dry_day.is_empty())

@@ -1,27 +1,16 @@
 import sim
-import ./samples { telegram }
-
-pub fn decode_feed(feed: [u8]) -> Findings {
-  var splitter = words.Splitter.new(), found = Findings {}
-  var decoder = Decoder.new(stations.parse(samples.station_list))
-  splitter.split(feed, word => decoder.read(word, edit found))
-  splitter.finish(word => decoder.read(word, edit found))
-  decoder.finish(edit found)
-  found
-}
+import ./samples { decode, telegram }
 
 fn values(feed: Str) -> List<(units.Measurement, Value)> {
-  decode_feed(feed).readings.map(reading => (reading.measurement, reading.value))
+  decode(feed).readings.map(reading => (reading.measurement, reading.value))
 }
 
 fn doubts(feed: Str) -> Text {
-  decode_feed(feed).doubts
-    .map(doubt => "{doubt.word.bytes().utf8_lossy()}:{doubt.reason}")
-    .join(" ")
+  decode(feed).doubts.map(doubt => "{doubt.word.bytes().utf8_lossy()}:{doubt.reason}").join(" ")
 }
 
 fn is_refused(feed: Str, reason: Reason) -> Bool {
-  found = decode_feed(feed)
+  found = decode(feed)
   found.readings.is_empty()
     and found.doubts.map(doubt => doubt.reason) == List.filled(feed.words().count() - 1, reason)
 }
@@ -36,7 +25,7 @@ test "a whole telegram gives checked readings and no doubts" {
     is_checked: true,
   }
 
-  expect decode_feed(telegram(51_201, "10845")) == Findings { readings: [reading] }
+  expect decode(telegram(51_201, "10845")) == Findings { readings: [reading] }
 }
 
 test "the table changes with each call sign" {
@@ -78,7 +67,7 @@ test "the groups after a garbled one are read, but unchecked" {
     (:water_temperature, :observed(25_400)),
     (:rain, :observed(12_500)),
   ]
-  expect decode_feed(feed).readings.all(reading => not reading.is_checked)
+  expect decode(feed).readings.all(reading => not reading.is_checked)
   expect doubts(feed) == "{garbled}:garbled"
 }
 
@@ -86,7 +75,7 @@ test "a second fault can put a value under the wrong measurement, but never as c
   feed = telegram(71_401, "00995 30250 30310").replace("00995 30250", "0099? 20250")
   expect values(feed) == [(:water_temperature, :observed(31_000))]
   expect doubts(feed) == "0099?:garbled 20250:meaning_unsure"
-  expect decode_feed(feed).readings.all(reading => not reading.is_checked)
+  expect decode(feed).readings.all(reading => not reading.is_checked)
 }
 
 test "an outage that joins two telegrams of one hour can misplace a value, but not as checked" {
@@ -94,13 +83,13 @@ test "an outage that joins two telegrams of one hour can misplace a value, but n
   river = telegram(51_201, "10995 33120 40254")
   feed = weather.cut_text("10125").0 + (river.cut_text("33120 ").1 else "")
   expect values(feed) == [(:air_temperature, :observed(25_400))]
-  expect decode_feed(feed).readings.all(reading => not reading.is_checked)
+  expect decode(feed).readings.all(reading => not reading.is_checked)
 }
 
 test "two outages close together can misplace a value, but not as checked" {
   feed = telegram(51_201, "99999 10125 20042 40300").replace(" 101", " ").replace(" 20", "")
   expect values(feed) == [(:evaporation, :observed(504_200)), (:air_temperature, :observed(30_000))]
-  expect decode_feed(feed).readings.all(reading => not reading.is_checked)
+  expect decode(feed).readings.all(reading => not reading.is_checked)
 }
 
 test "rain isn't taken for a level when its section's sign is lost" {
@@ -132,7 +121,7 @@ test "a value late in a long body is listed too, if it may come before a gap" {
 
 test "a little noise between groups costs nothing" {
   feed = telegram(51_201, "10845 33120")
-  expect decode_feed(feed.replace(" ", " ## ")).readings == decode_feed(feed).readings
+  expect decode(feed.replace(" ", " ## ")).readings == decode(feed).readings
 }
 
 test "a group that only begins like a sign is garbled" {
@@ -141,8 +130,7 @@ test "a group that only begins like a sign is garbled" {
 
 // The rain readings that a telegram gives, if its Lao station leaves out a dry day's rain.
 fn rain_if_marked(feed: Str) -> List<(Value, Bool)> {
-  listed = "station,allowed_change_cm_per_day,rain_left_out_if_dry\n51201,50,yes\n"
-  var decoder = Decoder.new(stations.parse(listed))
+  var decoder = Decoder.new(samples.dry_day_gauges)
   rains = samples.decode_with(edit decoder, feed).readings.filter(each => each.measurement == :rain)
   rains.map(reading => (reading.value, reading.is_checked))
 }
@@ -179,7 +167,7 @@ test "a garbled sum is listed" {
 
 test "a telegram that has lost its end sign is still read" {
   feed = telegram(51_201, "10845") + telegram(51_202, "10020")
-  expect decode_feed(feed.replace("=", "")) == decode_feed(feed)
+  expect decode(feed.replace("=", "")) == decode(feed)
 }
 
 test "a refused telegram has each of its words listed" {
@@ -205,7 +193,7 @@ test "a whole telegram is read even if something runs into its call sign" {
 }
 
 test "a telegram that never ends isn't kept" {
-  found = decode_feed("LAO" + " 10845".repeat(100) + " " + telegram(51_201, "10845"))
+  found = decode("LAO" + " 10845".repeat(100) + " " + telegram(51_201, "10845"))
   expect found.doubts.count(doubt => doubt.reason == :too_many_groups) == 17
   expect found.doubts.count(doubt => doubt.reason == :outside_telegram) == 84
   expect found.readings.size == 1

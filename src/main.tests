@@ -175,7 +175,6 @@ test "doubts that can't be saved make the exit code 3" with scenarios {
   })
 }
 
-const example_stations: [u8] = embed "../example/stations.csv"
 const example_feed: [u8] = embed "../example/feed.txt"
 
 test "README.md's example" with scenarios {
@@ -203,7 +202,7 @@ test "README.md's example" with scenarios {
 
     """
   with_tool(() => {
-    write_file("stations", example_stations)
+    write_file("stations", samples.example_station_list)
     write_file("feed", example_feed)
     expect run_command("--stations stations feed")
       == CommandResult { exit_code: 1, stdout: readings, stderr: doubts }
@@ -223,12 +222,7 @@ fn expect_findings(stations_file: Str, feed: Str, readings: Str, doubts: Str = "
 
 // Runs a feed from a Lao station that's allowed 150 cm a day, and a Thai one that's allowed 40.
 fn expect_levels(feed: Str, readings: Str, doubts: Str = "") {
-  expect_findings(
-    "station,allowed_change_cm_per_day\n51201,150\n61301,40\n",
-    feed,
-    readings,
-    doubts,
-  )
+  expect_findings(samples.example_station_list, feed, readings, doubts)
 }
 
 test "a repeated telegram doesn't hide a flood" with scenarios {
@@ -436,14 +430,6 @@ test "a long feed of damage, of noise or of one endless word takes little memory
 // With --levels
 
 const with_levels = "--stations stations --levels levels.csv"
-const five_stations = """
-  station,allowed_change_cm_per_day
-  41001,120
-  51201,150
-  61301,40
-  71401,60
-  81501,30
-  """
 
 // The levels file after the telegram `good`.
 const good_levels = levels.header + "51201,2027-01-07T00:00:00Z,8.450,yes\n"
@@ -458,7 +444,7 @@ fn expect_run(stations_file: Str, feed: Str, readings: Str, doubted: Str) {
 test "each run starts from the levels of the last, even for a station that wasn't listed"
     with scenarios {
   with_tool(() => {
-    write_file("stations", five_stations)
+    write_file("stations", samples.example_station_list)
     write_file("fewer", "station,allowed_change_cm_per_day\n51201,300\n")
     expect_run(
       "stations",
@@ -597,7 +583,7 @@ test "a bad levels file is refused by its line, and left as it was" with scenari
     ),
   )
   with_tool(() => {
-    write_file("stations", five_stations)
+    write_file("stations", samples.example_station_list)
     write_file("levels.csv", levels.header + rows)
     expect run_command(with_levels, input: feed) == refusal("levels.csv: {message}")
     expect read_file("levels.csv") == levels.header + rows
@@ -607,7 +593,7 @@ test "a bad levels file is refused by its line, and left as it was" with scenari
 test "a levels file with a column of notes is refused, and keeps them" with scenarios {
   noted = "station,time,level_m,checked,note\n51201,2027-01-07T00:00:00Z,9.950,yes,by telephone\n"
   with_tool(() => {
-    write_file("stations", marked_stations)
+    write_file("stations", samples.dry_day_station_list)
     write_file("levels.csv", noted)
     expect run_command(with_levels, input: "LAO 01027 51201 08071 20012 51201 08071 39583=\n")
       == refusal(
@@ -855,18 +841,9 @@ test "whatever fails during a live feed, the levels file is whole and not ahead"
   })
 }
 
-const marked_stations = """
-  station,allowed_change_cm_per_day,rain_left_out_if_dry
-  41001,40,yes
-  51201,40,yes
-  61301,40,yes
-  71401,40,yes
-  81501,40,yes
-  """
-
-// Runs a feed from five stations that leave out a dry day's rain.
+// Runs a feed from stations that leave out a dry day's rain.
 fn expect_rain(feed: Str, readings: Str, doubts: Str = "") {
-  expect_findings(marked_stations, feed, readings, doubts)
+  expect_findings(samples.dry_day_station_list, feed, readings, doubts)
 }
 
 test "only a marked station's dry day gets an implied zero" with scenarios {
@@ -970,7 +947,7 @@ test "an implied zero has its telegram's own mark, even if that's late or repeat
 
     """
   with_tool(() => {
-    write_file("stations", marked_stations)
+    write_file("stations", samples.dry_day_station_list)
     write_file("levels.csv", levels.header + "51201,2027-01-07T00:00:00Z,9.950,no\n")
     expect run_command(with_levels, input: feed)
       == CommandResult { stdout: report.readings_header + readings }
@@ -986,7 +963,7 @@ test "a refused telegram implies nothing, but one with a doubtful level does" wi
     LAO 01027 51201 08071 20012 51201 08071 39583=
     """
   with_tool(() => {
-    write_file("stations", marked_stations)
+    write_file("stations", samples.dry_day_station_list)
     run = run_command("--stations stations", input: feed)
     expect run.exit_code == 1 and run.stderr.ends_with("4,20012,51201,no_last_level\n")
     expect run.stdout
