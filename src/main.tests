@@ -6,19 +6,8 @@ import sockets { FakeSignals }
 import system { FakeDisk, FakeEnv, FakeLog, FakeStdout, Stdin, Stdout }
 import tasks
 import unix { SignalKind, Stderr }
-import ./samples { telegram }
-
-const good = "LAO 01027 51201 07072 10845 33120 51201 07072 61538="
-const good_rows = """
-  51201,2027-01-07T00:00:00Z,level,8.450,m,observed,yes
-  51201,2027-01-07T00:00:00Z,discharge,3120.000,m3/s,observed,yes
-
-  """
-
-fn with_tool(scene: fn()) {
-  files = [("stations", samples.station_list), ("feed", good)]
-  scenarios.run(main, autostart: false, files: files.map(x => (x.0, x.1.bytes)), scene)
-}
+import ./runs { expect_findings, good, good_levels, good_rows, refusal, with_levels, with_tool }
+import ./samples { dry_day_station_list, example_station_list, telegram }
 
 test "the feed is a file or standard input" with scenarios {
   with_tool(() => {
@@ -133,10 +122,6 @@ test "wherever a signal stops the reader, it writes all that it would if the fee
   })
 }
 
-fn refusal(message: Str) -> CommandResult {
-  CommandResult { exit_code: 2, stderr: "gauges: {message}\n" }
-}
-
 test "an input that can't be used makes the exit code 2" with scenarios {
   with_tool(() => {
     expect run_command("feed").exit_code == 2
@@ -201,28 +186,11 @@ test "README.md's example" with scenarios {
     7,10064,81501,no_last_level
 
     """
-  with_tool(() => {
-    write_file("stations", samples.example_station_list)
+  with_tool(example_station_list, () => {
     write_file("feed", example_feed)
     expect run_command("--stations stations feed")
       == CommandResult { exit_code: 1, stdout: readings, stderr: doubts }
   })
-}
-
-fn expect_findings(stations_file: Str, feed: Str, readings: Str, doubts: Str = "") {
-  with_tool(() => {
-    write_file("stations", stations_file)
-    expect run_command("--stations stations", input: feed) == CommandResult {
-      exit_code: if doubts.is_empty() { 0 } else { 1 },
-      stdout: "{report.readings_header}{readings}\n",
-      stderr: if doubts.is_empty() { "" } else { "{report.doubts_header}{doubts}\n" },
-    }
-  })
-}
-
-// Runs a feed from a Lao station that's allowed 150 cm a day, and a Thai one that's allowed 40.
-fn expect_levels(feed: Str, readings: Str, doubts: Str = "") {
-  expect_findings(samples.example_station_list, feed, readings, doubts)
 }
 
 test "a repeated telegram doesn't hide a flood" with scenarios {
@@ -238,7 +206,7 @@ test "a repeated telegram doesn't hide a flood" with scenarios {
     61301,2027-01-07T00:00:00Z,level,9.000,m,observed,yes
     61301,2027-01-08T12:00:00Z,level,10.020,m,restored,yes
     """
-  expect_levels(feed, readings)
+  with_tool(example_station_list, () => expect_findings(feed, readings))
 }
 
 test "a late short level is restored, and doesn't become the last level" with scenarios {
@@ -252,7 +220,7 @@ test "a late short level is restored, and doesn't become the last level" with sc
     61301,2027-01-07T00:00:00Z,level,9.700,m,restored,yes
     61301,2027-01-08T12:00:00Z,level,10.300,m,restored,yes
     """
-  expect_levels(feed, readings)
+  with_tool(example_station_list, () => expect_findings(feed, readings))
 }
 
 test "a late short level that doesn't fit leaves the last level alone" with scenarios {
@@ -265,7 +233,8 @@ test "a late short level that doesn't fit leaves the last level alone" with scen
     61301,2027-01-08T00:00:00Z,level,10.000,m,observed,yes
     61301,2027-01-09T00:00:00Z,level,10.100,m,restored,yes
     """
-  expect_levels(feed, readings, doubts: "2,20050,61301,no_level_fits")
+  doubts = "2,20050,61301,no_level_fits"
+  with_tool(example_station_list, () => expect_findings(feed, readings, doubts))
 }
 
 test "a late level doesn't take the place of a forgotten one" with scenarios {
@@ -283,7 +252,11 @@ test "a late level doesn't take the place of a forgotten one" with scenarios {
     61301,2027-01-08T00:00:00Z,level,10.500,m,observed,yes
     61301,2027-01-09T00:00:00Z,level,10.600,m,restored,yes
     """
-  expect_levels(feed, readings, doubts: "2,20050,61301,no_level_fits\n4,20002,61301,no_last_level")
+  doubts = """
+    2,20050,61301,no_level_fits
+    4,20002,61301,no_last_level
+    """
+  with_tool(example_station_list, () => expect_findings(feed, readings, doubts))
 }
 
 test "a level is late 168 hours before its station's time, but not 169" with scenarios {
@@ -300,7 +273,8 @@ test "a level is late 168 hours before its station's time, but not 169" with sce
     51201,2027-01-15T12:00:00Z,level,12.100,m,restored,yes
     51201,2027-01-08T11:00:00Z,level,5.000,m,observed,yes
     """
-  expect_levels(feed, readings, doubts: "5,20220,51201,several_levels_fit")
+  doubts = "5,20220,51201,several_levels_fit"
+  with_tool(example_station_list, () => expect_findings(feed, readings, doubts))
 }
 
 test "a full level replaces one with a wrong year, or one for the same hour" with scenarios {
@@ -320,7 +294,7 @@ test "a full level replaces one with a wrong year, or one for the same hour" wit
     61301,2027-01-07T12:00:00Z,level,4.200,m,restored,yes
     51201,2027-01-09T00:00:00Z,level,20.300,m,restored,yes
     """
-  expect_levels(feed, readings)
+  with_tool(example_station_list, () => expect_findings(feed, readings))
 }
 
 test "a late level has no bearing on whether later ones are checked" with scenarios {
@@ -340,7 +314,11 @@ test "a late level has no bearing on whether later ones are checked" with scenar
     51201,2027-01-10T00:00:00Z,level,10.500,m,observed,yes
     51201,2027-01-12T00:00:00Z,level,10.900,m,restored,no
     """
-  expect_levels(feed, readings, doubts: "2,33?20,51201,garbled\n4,33?20,51201,garbled")
+  doubts = """
+    2,33?20,51201,garbled
+    4,33?20,51201,garbled
+    """
+  with_tool(example_station_list, () => expect_findings(feed, readings, doubts))
 }
 
 // A line that delivers its text so many times, and then closes or hangs up.
@@ -429,25 +407,11 @@ test "a long feed of damage, of noise or of one endless word takes little memory
 
 // With --levels
 
-const with_levels = "--stations stations --levels levels.csv"
-
-// The levels file after the telegram `good`.
-const good_levels = levels.header + "51201,2027-01-07T00:00:00Z,8.450,yes\n"
-
-// `doubted` is one of the reasons that are given, or is empty if there are none.
-fn expect_run(stations_file: Str, feed: Str, readings: Str, doubted: Str) {
-  outcome = run_command("--stations {stations_file} --levels levels.csv", input: feed)
-  expect outcome.stdout == "{report.readings_header}{readings}\n"
-  expect outcome.exit_code == Int(not doubted.is_empty()) and outcome.stderr.contains(doubted)
-}
-
 test "each run starts from the levels of the last, even for a station that wasn't listed"
     with scenarios {
-  with_tool(() => {
-    write_file("stations", samples.example_station_list)
+  with_tool(example_station_list, () => {
     write_file("fewer", "station,allowed_change_cm_per_day\n51201,300\n")
-    expect_run(
-      "stations",
+    expect_findings(
       feed: """
         MMR 01027 41001 07071 13001 41001 07071 10172=
         LAO 01027 51201 08072 11012 33?20 51201 08072 63705=
@@ -461,7 +425,8 @@ test "each run starts from the levels of the last, even for a station that wasn'
         61301,2027-01-07T00:00:00Z,level,9.000,m,observed,yes
         81501,2027-01-08T00:00:00Z,level,-0.200,m,observed,yes
         """,
-      doubted: "no_level_fits",
+      doubts: "2,33?20,51201,garbled\n4,20050,61301,no_level_fits",
+      arguments: with_levels,
     )
     expect read_file("levels.csv") == """
       station,time,level_m,checked
@@ -472,8 +437,7 @@ test "each run starts from the levels of the last, even for a station that wasn'
 
       """
 
-    expect_run(
-      "stations",
+    expect_findings(
       feed: """
         MMR 01027 41001 08071 20990 41001 08071 20161=
         LAO 01027 51201 07071 10995 51201 07071 28566=
@@ -489,23 +453,24 @@ test "each run starts from the levels of the last, even for a station that wasn'
         61301,2027-01-07T00:00:00Z,level,9.000,m,observed,yes
         81501,2027-01-09T00:00:00Z,level,0.050,m,restored,yes
         """,
-      doubted: "no_last_level",
+      doubts: "5,20002,61301,no_last_level",
+      arguments: with_levels,
     )
 
-    expect_run(
-      "fewer",
+    unlisted = "VNM 01027 81501 10071 20900 81501 10071 05071"
+    expect_findings(
       feed: """
-        VNM 01027 81501 10071 20900 81501 10071 05071=
+        {unlisted}=
         LAO 01027 51201 10071 20280 51201 10071 43851=
         """,
       readings: """
         51201,2027-01-10T00:00:00Z,level,12.800,m,restored,no
         """,
-      doubted: "unknown_station",
+      doubts: unlisted.words().map(word => "1,{word},81501,unknown_station").join("\n"),
+      arguments: "--stations fewer --levels levels.csv",
     )
 
-    expect_run(
-      "stations",
+    expect_findings(
       feed: """
         VNM 01027 81501 10071 10025 81501 10071 94196=
         LAO 01027 51201 11071 20400 51201 11071 45971=
@@ -515,7 +480,8 @@ test "each run starts from the levels of the last, even for a station that wasn'
         81501,2027-01-10T00:00:00Z,level,0.250,m,restored,yes
         51201,2027-01-11T00:00:00Z,level,14.000,m,restored,no
         """,
-      doubted: "several_levels_fit",
+      doubts: "3,20100,41001,several_levels_fit",
+      arguments: with_levels,
     )
   })
 }
@@ -529,14 +495,10 @@ test "levels that are entered by hand are rounded to their dialects' steps" with
     71401,2027-01-07T00:00:00Z,99.984,yes
     51201,2027-01-07T00:00:00Z,9.995,yes
     """
-  with_tool(() => {
-    write_file(
-      "stations",
-      "station,allowed_change_cm_per_day\n41001,0\n51201,0\n61301,0\n71401,0\n81501,0\n",
-    )
+  no_change = "station,allowed_change_cm_per_day\n41001,0\n51201,0\n61301,0\n71401,0\n81501,0\n"
+  with_tool(no_change, () => {
     write_file("levels.csv", by_hand)
-    expect_run(
-      "stations",
+    expect_findings(
       feed: """
         MMR 01027 41001 08071 20002 41001 08071 19173=
         LAO 01027 51201 08071 20000 51201 08071 39571=
@@ -551,7 +513,7 @@ test "levels that are entered by hand are rounded to their dialects' steps" with
         71401,2027-01-08T00:00:00Z,level,99.980,m,restored,yes
         81501,2027-01-08T00:00:00Z,level,-0.200,m,restored,yes
         """,
-      doubted: "",
+      arguments: with_levels,
     )
   })
 }
@@ -582,8 +544,7 @@ test "a bad levels file is refused by its line, and left as it was" with scenari
       "a row has a different number of cells than the header, on line 2",
     ),
   )
-  with_tool(() => {
-    write_file("stations", samples.example_station_list)
+  with_tool(example_station_list, () => {
     write_file("levels.csv", levels.header + rows)
     expect run_command(with_levels, input: feed) == refusal("levels.csv: {message}")
     expect read_file("levels.csv") == levels.header + rows
@@ -592,8 +553,7 @@ test "a bad levels file is refused by its line, and left as it was" with scenari
 
 test "a levels file with a column of notes is refused, and keeps them" with scenarios {
   noted = "station,time,level_m,checked,note\n51201,2027-01-07T00:00:00Z,9.950,yes,by telephone\n"
-  with_tool(() => {
-    write_file("stations", samples.dry_day_station_list)
+  with_tool(dry_day_station_list, () => {
     write_file("levels.csv", noted)
     expect run_command(with_levels, input: "LAO 01027 51201 08071 20012 51201 08071 39583=\n")
       == refusal(
@@ -841,11 +801,6 @@ test "whatever fails during a live feed, the levels file is whole and not ahead"
   })
 }
 
-// Runs a feed from stations that leave out a dry day's rain.
-fn expect_rain(feed: Str, readings: Str, doubts: Str = "") {
-  expect_findings(samples.dry_day_station_list, feed, readings, doubts)
-}
-
 test "only a marked station's dry day gets an implied zero" with scenarios {
   stations_file = """
     rain_left_out_if_dry,station,allowed_change_cm_per_day
@@ -865,7 +820,7 @@ test "only a marked station's dry day gets an implied zero" with scenarios {
     51202,2027-01-07T00:00:00Z,level,4.100,m,observed,yes
     51203,2027-01-07T00:00:00Z,level,2.330,m,observed,yes
     """
-  expect_findings(stations_file, feed, readings)
+  with_tool(stations_file, () => expect_findings(feed, readings))
 }
 
 test "an implied zero comes after its telegram's other readings, in every dialect" with scenarios {
@@ -894,7 +849,7 @@ test "an implied zero comes after its telegram's other readings, in every dialec
     81501,2027-01-07T00:00:00Z,air_temperature,30.100,degC,observed,yes
     81501,2027-01-07T00:00:00Z,rain,0.000,mm,implied,yes
     """
-  expect_rain(feed, readings)
+  with_tool(dry_day_station_list, () => expect_findings(feed, readings))
 }
 
 test "a marked station's rain group is read as any other's, except in Cambodia" with scenarios {
@@ -913,7 +868,8 @@ test "a marked station's rain group is read as any other's, except in Cambodia" 
     61301,2027-01-07T00:00:00Z,level,7.300,m,observed,yes
     81501,2027-01-07T00:00:00Z,rain,0.300,mm,observed,yes
     """
-  expect_rain(feed, readings, doubts: "4,00012,71401,meaning_unsure")
+  doubts = "4,00012,71401,meaning_unsure"
+  with_tool(dry_day_station_list, () => expect_findings(feed, readings, doubts))
 }
 
 test "an empty body or section implies a dry day, even with no end sign" with scenarios {
@@ -928,7 +884,7 @@ test "an empty body or section implies a dry day, even with no end sign" with sc
     61301,2027-01-07T00:00:00Z,level,7.300,m,observed,yes
     61301,2027-01-07T00:00:00Z,rain,0.000,mm,implied,yes
     """
-  expect_rain(feed, readings)
+  with_tool(dry_day_station_list, () => expect_findings(feed, readings))
 }
 
 test "an implied zero has its telegram's own mark, even if that's late or repeated" with scenarios {
@@ -944,13 +900,10 @@ test "an implied zero has its telegram's own mark, even if that's late or repeat
     51201,2027-01-08T00:00:00Z,rain,0.000,mm,implied,yes
     51201,2027-01-06T00:00:00Z,level,9.800,m,observed,yes
     51201,2027-01-06T00:00:00Z,rain,0.000,mm,implied,yes
-
     """
-  with_tool(() => {
-    write_file("stations", samples.dry_day_station_list)
+  with_tool(dry_day_station_list, () => {
     write_file("levels.csv", levels.header + "51201,2027-01-07T00:00:00Z,9.950,no\n")
-    expect run_command(with_levels, input: feed)
-      == CommandResult { stdout: report.readings_header + readings }
+    expect_findings(feed, readings, arguments: with_levels)
     expect read_file("levels.csv") == levels.header + "51201,2027-01-08T00:00:00Z,10.120,no\n"
   })
 }
@@ -962,8 +915,7 @@ test "a refused telegram implies nothing, but one with a doubtful level does" wi
     LAO 01027 51299 07071 10995 51299 07071 28762=
     LAO 01027 51201 08071 20012 51201 08071 39583=
     """
-  with_tool(() => {
-    write_file("stations", samples.dry_day_station_list)
+  with_tool(dry_day_station_list, () => {
     run = run_command("--stations stations", input: feed)
     expect run.exit_code == 1 and run.stderr.ends_with("4,20012,51201,no_last_level\n")
     expect run.stdout
@@ -980,7 +932,11 @@ test "a damaged telegram implies no zero, whether or not it had room for rain" w
     51201,2027-01-07T00:00:00Z,level,9.950,m,observed,no
     51201,2027-01-08T00:00:00Z,level,9.950,m,observed,no
     """
-  expect_rain(feed, readings, doubts: "1,33?20,51201,garbled\n2,10?25,51201,garbled")
+  doubts = """
+    1,33?20,51201,garbled
+    2,10?25,51201,garbled
+    """
+  with_tool(dry_day_station_list, () => expect_findings(feed, readings, doubts))
 }
 
 test "a stations file with a wrong mark is refused by its column and line" with scenarios {
@@ -989,8 +945,7 @@ test "a stations file with a wrong mark is refused by its column and line" with 
     51201,50,yes
     51202,50,true
     """
-  with_tool(() => {
-    write_file("stations", stations_file)
+  with_tool(stations_file, () => {
     expect run_command(
       "--stations stations",
       input: "LAO 01027 51201 07071 10995 51201 07071 28566=",
@@ -1017,7 +972,7 @@ test "a marked Cambodian station's rain is unsure if it ends its body" with scen
     2,00000,71401,meaning_unsure
     3,0////,71401,meaning_unsure
     """
-  expect_rain(feed, readings, doubts)
+  with_tool(dry_day_station_list, () => expect_findings(feed, readings, doubts))
 }
 
 test "rain is sure if evaporation follows it, or its station is unmarked or not Cambodian"
@@ -1045,7 +1000,7 @@ test "rain is sure if evaporation follows it, or its station is unmarked or not 
     71402,2027-01-07T00:00:00Z,rain,42.000,mm,observed,yes
     51201,2027-01-07T00:00:00Z,rain,12.500,mm,observed,yes
     """
-  expect_findings(stations_file, feed, readings)
+  with_tool(stations_file, () => expect_findings(feed, readings))
 }
 
 test "in a damaged Cambodian body too, rain is unsure just when it's the last group"
@@ -1066,7 +1021,7 @@ test "in a damaged Cambodian body too, rain is unsure just when it's the last gr
     2,00?42,71401,garbled
     3,00?12,71401,garbled
     """
-  expect_rain(feed, readings, doubts)
+  with_tool(dry_day_station_list, () => expect_findings(feed, readings, doubts))
 }
 
 test "an outage that joins a report to its correction doesn't turn their rain into a zero"
@@ -1086,7 +1041,7 @@ test "an outage that joins a report to its correction doesn't turn their rain in
     1,40300,51201,meaning_unsure
     1,,51201,dropped
     """
-  expect_rain(feed, readings, doubts)
+  with_tool(dry_day_station_list, () => expect_findings(feed, readings, doubts))
 }
 
 test "a zero is implied only if its telegram's sum is checked, which noise doesn't prevent"
@@ -1107,7 +1062,7 @@ test "a zero is implied only if its telegram's sum is checked, which noise doesn
     2,04?71,61301,garbled
     3,XX,,garbled
     """
-  expect_rain(feed, readings, doubts)
+  with_tool(dry_day_station_list, () => expect_findings(feed, readings, doubts))
 }
 
 test "a stations file whose mark's column has capitals or spaces is refused" with scenarios {
@@ -1115,8 +1070,7 @@ test "a stations file whose mark's column has capitals or spaces is refused" wit
     "station,allowed_change_cm_per_day,Rain_left_out_if_dry\n51201,50,yes\n",
     "station,rain_left_out_if_dry ,allowed_change_cm_per_day\n51201,yes,50\n",
   )
-  with_tool(() => {
-    write_file("stations", stations_file)
+  with_tool(stations_file, () => {
     expect run_command(
       "--stations stations",
       input: "LAO 01027 51201 07071 10995 51201 07071 28566=",
