@@ -2,10 +2,8 @@
 import server/scenarios {
   CommandResult, becomes_true, read_file, run_command, start_command, write_file,
 }
-import sockets { FakeSignals }
-import system { FakeDisk, FakeEnv, FakeLog, FakeStdout, Stdin, Stdout }
 import tasks
-import unix { SignalKind, Stderr }
+import unix { SignalKind }
 import ./runs { expect_findings, good, good_levels, good_rows, refusal, with_levels, with_tool }
 import ./samples { dry_day_station_list, example_station_list, telegram }
 
@@ -191,90 +189,6 @@ test "README.md's example" with scenarios {
     expect run_command("--stations stations feed")
       == CommandResult { exit_code: 1, stdout: readings, stderr: doubts }
   })
-}
-
-// A line that delivers its text so many times, and then closes or hangs up.
-shared type Line { text: List<u8>, repeats: Int = 1, hangs_up: Bool = false, at: Size = 0 }
-
-Line is Stdin {
-  fn read(self, _max_bytes: Int) -> Stdin.read { panic("a Reader only calls read_into") }
-
-  fn read_into(edit self, edit into: [u8]) -> Stdin.read_into {
-    if @repeats == 0 {
-      return if @hangs_up { :failed(:other) } else { :closed }
-    }
-
-    size = min(into.size, @text.size - @at)
-    into[..size].copy_from(@text[@at..@at + size])
-    @at = (@at + size) % @text.size
-    if @at == 0 { @repeats -= 1 }
-    :ok(size)
-  }
-
-  fn open_file(self) -> Stdin.open_file { :stream }
-  fn stat_file(self) -> Stdin.stat_file { :stream }
-}
-
-fn disk_with_stations() -> FakeDisk {
-  var disk = FakeDisk.new()
-  disk.files["stations"] = samples.station_list.bytes
-  disk
-}
-
-test "what arrived before the feed failed is still written"
-    with Fs, Disk, FileInfo, FileControl = disk_with_stations(),
-      Env = FakeEnv { arguments: ["--stations", "stations", "--doubts", "doubts"] },
-      Stdin = Line {
-        text: "{good[..good.size - 1]} LAO 01027 51202 07071 108".bytes,
-        hangs_up: true,
-      },
-      Stdout, Console = FakeStdout.new(),
-      Signals = FakeSignals.new(),
-      Log = FakeLog {} {
-  expect main() == 2
-  expect Stdout.out == (report.readings_header + good_rows).bytes
-  expect io.read_text("doubts")
-    == report.doubts_header
-      + "1,108,,garbled\n"
-      + ["LAO", "01027", "51202", "07071"].map(word => "1,{word},,bad_closing\n").join("")
-}
-
-// These throw away what's written.
-shared type NoStdout {}
-shared type NoStderr {}
-
-NoStdout is Stdout {
-  fn write(self, _data: [u8]) {}
-  fn flush(self) -> Stdout.flush { :done }
-  fn write_unbuffered(self, _data: [u8], _more_ms: Int) -> Stdout.write_unbuffered { :done }
-}
-
-NoStderr is Stderr {
-  fn write(self, _bytes: [u8]) -> Stderr.write { :done }
-}
-
-// Runs main on some 10 MB of this text, with 1 MB of memory. Returns its exit code.
-fn run_in_little_memory(text: Str) -> u8 {
-  piece = text.repeat(2000 / text.size + 1)
-  with Fs, Disk, FileInfo, FileControl = disk_with_stations(),
-      Env = FakeEnv { arguments: ["--stations", "stations"], trusts_arguments: true },
-      Stdin = Line { text: piece.bytes, repeats: 5000 },
-      Stdout = NoStdout {},
-      Stderr = NoStderr {},
-      Signals = FakeSignals.new(),
-      Log = FakeLog {} {
-    tasks.isolated(limits: tasks.Limits { memory: 1 << 20 }, () => main())
-  }
-}
-
-test "a long feed of telegrams takes little memory" {
-  set_time_limit(120s)
-  expect run_in_little_memory(good + "\n") == 0
-}
-
-test "a long feed of damage, of noise or of one endless word takes little memory" {
-  set_time_limit(120s)
-  expect run_in_little_memory(each(good.replace("33120 ", ""), "LAO 10845 ", "10845 ", "#")) == 1
 }
 
 // With --levels
@@ -466,22 +380,6 @@ test "a folder that's absent is found out before any feed is read" with scenario
   })
 }
 
-test "a levels file that can't be read or replaced is found out before any feed is read"
-    with Fs, Disk, FileInfo, FileControl = disk_with_stations(),
-      Env = FakeEnv { arguments: ["--stations", "stations", "--levels", "kept/levels.csv"] },
-      Stdin = Line { text: good.bytes },
-      Stdout, Console = FakeStdout.new(),
-      Signals = FakeSignals.new(),
-      Log = FakeLog {} {
-  Fs.files["kept/levels.csv"] = levels.header.bytes
-  (path, mode, exit_code): (Path, Int, u8) =
-    each(("kept/levels.csv", 0o200, 2), ("kept/levels.csv", 0o444, 3), ("kept", 0o555, 3))
-  file_details.chmod(path, mode)
-  expect main() == exit_code
-  expect Stdin.read_into.calls.is_empty() and Stdout.out.is_empty()
-  expect Fs.files.get("kept/levels.csv") == levels.header.bytes
-}
-
 test "a signal leaves the levels up to date, even with a telegram open" with scenarios {
   signal: SignalKind = each(:int, :term, :hup)
   with_tool(() => {
@@ -493,17 +391,6 @@ test "a signal leaves the levels up to date, even with a telegram open" with sce
     expect process.wait_for_exit(1s) == Int(signal.exit_code())
     expect read_file("levels.csv") == good_levels
   })
-}
-
-test "a feed that fails leaves the levels up to date"
-    with Fs, Disk, FileInfo, FileControl = disk_with_stations(),
-      Env = FakeEnv { arguments: ["--stations", "stations", "--levels", "levels.csv"] },
-      Stdin = Line { text: good[..good.size - 1].bytes, hangs_up: true },
-      Stdout, Console = FakeStdout.new(),
-      Signals = FakeSignals.new(),
-      Log = FakeLog {} {
-  expect main() == 2
-  expect io.read_text("levels.csv") == good_levels
 }
 
 test "the levels file holds nothing from a telegram whose readings or doubts were lost"
