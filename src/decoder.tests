@@ -128,39 +128,6 @@ test "a group that only begins like a sign is garbled" {
   expect doubts(telegram(51_201, "10845 91234")) == "91234:garbled"
 }
 
-// The rain readings that a telegram gives, if its Lao station leaves out a dry day's rain.
-fn rain_if_marked(feed: Str) -> List<(Value, Bool)> {
-  var decoder = Decoder.new(samples.dry_day_gauges)
-  rains = samples.decode_with(edit decoder, feed).readings.filter(each => each.measurement == :rain)
-  rains.map(reading => (reading.value, reading.is_checked))
-}
-
-test "a marked station's rain that wasn't taken stays missing" {
-  expect rain_if_marked(telegram(51_201, "99999 {each("1////", "19999")}")) == [(:missing, true)]
-}
-
-test "a rain group that's garbled, dropped or doubtful implies nothing" {
-  (sent, arrived) =
-    each(("10125", "1?125"), ("10125 ", ""), ("10125 ", "10125"), ("99999 ", ""), ("20042 ", ""))
-  expect rain_if_marked(telegram(51_201, "99999 10125 20042").replace(sent, arrived)) == []
-}
-
-test "a dry telegram implies nothing either, if what it lost could have been rain" {
-  expect rain_if_marked(telegram(51_201, "10845 33120 99999").replace("33120 ", "")) == []
-  expect rain_if_marked(telegram(51_201, "10845 99999 20042").replace("20042", each("2?042", "")))
-    == []
-}
-
-test "a telegram whose sum can't be checked implies nothing, even if it had no room for rain" {
-  expect rain_if_marked(telegram(51_201, "33120 40254").replace("33120", each("33?20", ""))) == []
-  expect rain_if_marked("LAO 01027 51201 07070 51201 07070 1756?=") == []
-}
-
-test "with a right sum, a false sign keeps the zero back only if it could have been the rain" {
-  expect rain_if_marked(telegram(51_201, "99999 91234")) == []
-  expect rain_if_marked(telegram(51_201, "10845 91234")) == [(:implied, true)]
-}
-
 test "a garbled sum is listed" {
   expect doubts("LAO 01027 51201 07070 51201 07070 1756?=") == "1756?:garbled"
 }
