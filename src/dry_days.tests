@@ -260,6 +260,24 @@ test "with a right sum, a false sign keeps the zero back only if it could have b
   expect rain_if_marked(telegram(51_201, "10845 91234")) == [(:implied, true)]
 }
 
+test "a false sign is listed, and the zero is implied if it couldn't have been rain"
+    with scenarios {
+  feed = """
+    LAO 01027 51201 07072 10845 91234 51201 07072 19652=
+    LAO 01027 51201 08073 10850 99999 91234 51201 08073 21658=
+    """
+  readings = """
+    51201,2027-01-07T00:00:00Z,level,8.450,m,observed,yes
+    51201,2027-01-07T00:00:00Z,rain,0.000,mm,implied,yes
+    51201,2027-01-08T00:00:00Z,level,8.500,m,observed,yes
+    """
+  doubts = """
+    1,91234,51201,garbled
+    2,91234,51201,garbled
+    """
+  with_tool(dry_day_station_list, () => expect_findings(feed, readings, doubts))
+}
+
 // Cambodia's rain that could be evaporation
 
 test "a marked Cambodian station's rain is unsure if it ends its body" with scenarios {

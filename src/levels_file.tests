@@ -5,7 +5,9 @@ import server/scenarios {
 }
 import unix { SignalKind }
 import ./report
-import ./runs { expect_findings, good, good_levels, good_rows, refusal, with_levels, with_tool }
+import ./runs {
+  doubts_for, expect_findings, good, good_levels, good_rows, refusal, with_levels, with_tool,
+}
 import ./samples { dry_day_station_list, example_station_list, telegram }
 
 // What a run starts from
@@ -69,7 +71,7 @@ test "each run starts from the levels of the last, even for a station that wasn'
       readings: """
         51201,2027-01-10T00:00:00Z,level,12.800,m,restored,no
         """,
-      doubts: unlisted.words().map(word => "1,{word},81501,unknown_station").join("\n"),
+      doubts: doubts_for(1, unlisted, :unknown_station, station: "81501"),
       arguments: "--stations fewer --levels levels.csv",
     )
 
@@ -118,6 +120,30 @@ test "levels that are entered by hand are rounded to their dialects' steps" with
         """,
       arguments: with_levels,
     )
+  })
+}
+
+test "a run starts from a spreadsheet's levels file, and saves it in the usual form"
+    with scenarios {
+  by_spreadsheet = concat([
+    "\u{feff}checked,level_m,time,station\r\n",
+    "no,\"9.95\",2027-01-07T00:00:00Z,51201\r\n",
+    ",,2027-01-07T00:00:00Z,61301\r\n",
+  ])
+  feed = """
+    LAO 01027 51201 08071 20012 51201 08071 39583=
+    THA 01570 61301 08072 55555 20010 61301 08072 15881=
+    """
+  with_tool(() => {
+    write_file("levels.csv", by_spreadsheet)
+    expect run_command("{with_levels} --doubts doubts.csv -", input: feed) == CommandResult {
+      exit_code: 1,
+      stdout: report.readings_header + "51201,2027-01-08T00:00:00Z,level,10.120,m,restored,no\n",
+    }
+
+    expect read_file("doubts.csv") == report.doubts_header + "2,20010,61301,no_last_level\n"
+    expect read_file("levels.csv")
+      == levels.header + "51201,2027-01-08T00:00:00Z,10.120,no\n61301,2027-01-07T00:00:00Z,,\n"
   })
 }
 

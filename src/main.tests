@@ -1,5 +1,6 @@
 // Tests the command's inputs, outputs, signals and exit codes, on a simulated machine. Its other
-// subjects are in dry_days.tests, feed.tests, late_levels.tests and levels_file.tests.
+// subjects are in dry_days.tests, feed.tests, late_levels.tests, levels_file.tests and
+// telegrams.tests.
 import server/scenarios {
   CommandResult, becomes_true, read_file, run_command, start_command, write_file,
 }
@@ -127,6 +128,13 @@ test "an input that can't be used makes the exit code 2" with scenarios {
     expect run_command("--stations stations x") == refusal("\"x\": no such file or folder")
     write_file("twice", samples.station_list + "\n51201,9")
     expect run_command("--stations twice feed") == refusal("twice: station 51201 is listed twice")
+  })
+}
+
+test "a station that's listed twice is refused before any feed is read" with scenarios {
+  with_tool("station,allowed_change_cm_per_day\n51201,50\n61301,40\n51201,60\n", () => {
+    expect run_command("--stations stations", input: telegram(51_201, "10995"))
+      == refusal("stations: station 51201 is listed twice")
   })
 }
 

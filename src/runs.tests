@@ -1,5 +1,6 @@
 // Helpers for the tests that run the real main on a simulated machine.
 import server/scenarios { CommandResult, run_command }
+import ./findings { Reason }
 import ./levels
 import ./main as tool
 import ./report
@@ -34,6 +35,11 @@ pub fn expect_findings(
     stdout: "{report.readings_header}{readings}\n",
     stderr: if doubts.is_empty() { "" } else { "{report.doubts_header}{doubts}\n" },
   }
+}
+
+// The rows that list each of these words.
+pub fn doubts_for(line: Int, words: Str, reason: Reason, station: Str = "") -> Text {
+  words.words().map(word => "{line},{word},{station},{reason}").join("\n")
 }
 
 pub fn refusal(message: Str) -> CommandResult {
