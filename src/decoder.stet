@@ -3,6 +3,7 @@
 // A telegram begins at a call sign. It ends at an end sign, or if that's lost, at the next call
 // sign. Nothing in it is believed until then, since its closing has to agree with its heading.
 import ./dialects { Dialect, Kind }
+import ./dry_days
 import ./envelope { Envelope, closing_size, heading_size }
 import ./findings { Doubt, Findings, Reading, Reason, Value }
 import ./gauge { Gauge, Level, Sighting }
@@ -80,6 +81,13 @@ inline fn Decoder.hold(edit self, word: Word, edit found: Findings) {
   @telegram = none
 }
 
+// The words between the heading and the closing.
+fn Telegram.body_words(self) -> [Word] {
+  require @size >= heading_size + closing_size
+
+  @words[heading_size..@size - closing_size]
+}
+
 fn Telegram.refuse(self, reason: Reason, station: Station?, edit found: Findings) {
   claim found.readings == (old found).readings
   claim found.doubts
@@ -105,7 +113,7 @@ fn Telegram.decode(self, edit gauges: Gauges, edit found: Findings) {
   edit station_gauge =
     gauges.get(station) else return @refuse(:unknown_station, station, edit found)
 
-  body = @words[heading_size..@size - closing_size]
+  body = @body_words()
   var clues: [Clue; placing.max_groups] = [0; placing.max_groups]
   for at, word in body { clues[at] = clue(@dialect, word) }
   prove clues[..body.size] == @clues()
@@ -115,7 +123,8 @@ fn Telegram.decode(self, edit gauges: Gauges, edit found: Findings) {
   spec record = station_gauge
   @read_body(opened, places, edit station_gauge, edit found)
   spec of_body = added(found, old found)
-  if station_gauge.omits_dry_rain { imply_dry_day(opened, places, edit found) }
+  implied = dry_days.implied_zero(station_gauge, opened, places)
+  if implied is some(zero) { found.readings.push(zero) }
   @list_other_damage(opened, edit found)
   prove added(found, old found) == Added {
     readings: of_body.readings + @implied_rain(record),
@@ -125,14 +134,6 @@ fn Telegram.decode(self, edit gauges: Gauges, edit found: Findings) {
   proof is_read(self, old gauges, gauges, record, of_body)
   proof rain_is_sound(self, old gauges, record, of_body)
   proof no_rain_is_invented(self, old gauges, record, of_body)
-}
-
-// Without its sum, a telegram may be the ends of two, with their rain lost in between. Even with
-// it, a group that only begins like a sign may have been the rain.
-fn imply_dry_day(opened: Envelope, places: Placing, edit found: Findings) {
-  Envelope { station, time, is_checked, .. } = opened
-  if not is_checked or places.may_have(:rain) { return }
-  found.readings.push(Reading { station, time, measurement: :rain, value: :implied, is_checked })
 }
 
 fn Telegram.list_other_damage(self, opened: Envelope, edit found: Findings) {
@@ -163,7 +164,7 @@ fn Telegram.read_body(
   claim @accounts_for(@body().size, record, added(found, old found))
   claim @updates(station_gauge, record, added(found, old found))
 
-  for at, word in @words[heading_size..@size - closing_size] {
+  for at, word in @body_words() {
     // The claims hold of the words so far, and only a level among them can have changed the record.
     invariant @is_read_up_to(at, record, station_gauge, added(found, old found))
 
@@ -203,7 +204,8 @@ fn Telegram.read_word(
   claim if succeeds { @may_give(at, result, old station_gauge, station_gauge) }
   claim if fails reason { @may_refuse(at, reason, old station_gauge, station_gauge) }
 
-  group = readable_group(@dialect, @words[heading_size + at]) else fail :garbled
+  body = @body_words()
+  group = readable_group(@dialect, body[at]) else fail :garbled
   kind = places.kind(at) else fail :meaning_unsure
   proof kind_is_true(self, places, at, kind)
   (measurement, unit) = try units.meaning(@dialect, kind)
@@ -212,12 +214,8 @@ fn Telegram.read_word(
   // digits.
   if places.may_precede_gap[at] { fail :next_to_gap }
 
-  // Cambodia's rain and evaporation have the same first digit. So if the rain may have been left
-  // out, a group with nothing after it could be either.
-  is_last = heading_size + at + 1 == @size - closing_size
-  if kind == :rain and is_last and @dialect == :cambodia and station_gauge.omits_dry_rain {
-    fail :meaning_unsure
-  }
+  ends_body = at == body.size - 1
+  if dry_days.is_unsure_rain(station_gauge, @dialect, kind, ends_body) { fail :meaning_unsure }
 
   (value, is_checked) = read_value(
     kind,

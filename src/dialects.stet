@@ -103,6 +103,13 @@ const vietnam: List<Row> = [
   row(5, :air_temperature, after: [:section_sign, :rain]),
 ]
 
+// Whether rain and evaporation have the same first digit, so that only their order tells them
+// apart.
+pub table evaporation_is_like_rain(dialect: Dialect) -> Bool {
+  :cambodia                                  => true
+  :myanmar or :laos or :thailand or :vietnam => false
+}
+
 fn Dialect.rows(self) -> [Row] {
   match self {
     :myanmar => myanmar

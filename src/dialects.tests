@@ -57,6 +57,14 @@ test "a telegram can't have the same kind of group twice" {
   }
 }
 
+test "evaporation is like rain just where the table gives them the same digit" {
+  dialect = each(Dialect.all)
+  rows = dialect.rows()
+  rain = rows.first_where(one => one.kind == :rain) else panic("each dialect has rain")
+  expect evaporation_is_like_rain(dialect)
+    == rows.any(one => one.kind == :evaporation and one.digit == rain.digit)
+}
+
 test "no row hides another" {
   dialect = each(Dialect.all)
   for each_row in dialect.rows() {
