@@ -6,7 +6,7 @@
 import ./dialects { Dialect, Kind }
 import ./words { Digit }
 
-part proofs/placing, proofs/possible
+part proofs/placing, proofs/possible, proofs/kinds_on_any_way
 
 pub const max_groups = 9  // The heading counts them in one digit.
 
@@ -283,6 +283,11 @@ fn combine(reached: Grid, viable: Grid, table: Table, clues: [Clue], dropped: Co
 }
 
 // A kind is on some way through the table if there's a place where it's both reached and viable.
+//
+// This is only used to decide whether a dry day's zero is implied, and most damaged bodies get none
+// whatever it says, since their sums can't be checked. The exception is a body with a false sign,
+// such as Laos's 91234. That's unreadable here, but it counts in the sum. If the sum is right, then
+// `10845 91234` gets its zero, and `99999 91234` doesn't, since it could have been sent with rain.
 fn kinds_on_any_way(reached: Grid, viable: Grid, size: Count, dropped: Count) -> Kinds {
   claim every kind: Kind {
     has(result, kind) == meet_at(reached, viable, size, dropped, kind)
