@@ -78,6 +78,24 @@ test "a levels file that can't be read or replaced is found out before any feed 
   expect Fs.files.get("kept/levels.csv") == levels.header.bytes
 }
 
+shared type FullStderr {}
+
+FullStderr is Stderr {
+  fn write(self, _bytes: [u8]) -> Stderr.write { :failed(:full) }
+}
+
+test "no level is saved if its telegram's doubt is lost, even as the feed ends"
+    with Stderr = FullStderr {} {
+  Env.arguments += ["--levels", "levels.csv"]
+
+  // With no end sign, the telegram is only read once the feed has ended.
+  Stdin.text = "LAO 01027 51201 07072 10995 3?120 51201 07072 61688{each("", "\n", "=")}".bytes
+  expect tool.main() == 3
+  expect Stdout.out
+    == (report.readings_header + "51201,2027-01-07T00:00:00Z,level,9.950,m,observed,no\n").bytes
+  expect io.read_text("levels.csv") == levels.header
+}
+
 // These throw away what's written.
 shared type NoStdout {}
 shared type NoStderr {}

@@ -114,11 +114,13 @@ def test_doubts_that_nobody_takes():
 
 
 def test_doubts_that_are_lost():
-    Path("feed").write_text(telegram(51201, 845)[:-3] + "?=\n")
     reader, closed_pipe = os.pipe()
     os.close(reader)
-    assert run("--levels", "levels", "feed", stderr=closed_pipe).returncode == 3
-    assert Path("levels").read_text() == HEADER
+    no_end_sign = "LAO 01027 51201 07072 10995 3?120 51201 07072 61688\n"
+    for feed in [telegram(51201, 845)[:-3] + "?=\n", no_end_sign]:
+        Path("feed").write_text(feed)
+        assert run("--levels", "levels", "feed", stderr=closed_pipe).returncode == 3
+        assert Path("levels").read_text() == HEADER
 
 
 def test_readme_repeats_a_day_safely():
