@@ -7,16 +7,16 @@ must only panic explicitly
 
 import cli
 import exec { Exec }
-import file_details
 import io
 import net { Net }
 import sockets { Signals }
-import system { Stdin }
 import tasks
 import ./decoder { Decoder }
+import ./failure { Failure }
 import ./findings { Findings }
 import ./levels
 import ./levels_file { LevelsFile }
+import ./options { Options }
 import ./report
 import ./stations { Gauges }
 import ./words { Splitter }
@@ -24,66 +24,14 @@ import ./words { Splitter }
 // If nobody takes the last of the output this long after a signal, the program ends anyway.
 const time_to_stop = 5s
 
-// Decodes river gauge telegrams from FEED or standard input, and prints the readings as CSV.
-data Options {
-  feed: cli.FileOrDash?,
-  stations: cli.File,  // a CSV file with the columns station and allowed_change_cm_per_day
-  doubts: cli.File?,   // add the doubtful groups to this file, and not to standard error
-  levels: cli.File?,   // start from the last levels in this CSV file, and keep it up to date
-}
-
-Options is cli.Cli { feed as "FEED" }
-
-// Each holds the message for the user.
-type Failure = bad_input(Text) | lost_output(Text) | unsaved_levels(Text)
-
 fn read_stations(file: cli.File) -> Gauges {
   text = io.read_text(file.path()) catch e { fail Failure.bad_input("{e}") }
   stations.parse(text) catch e { fail Failure.bad_input("{file.text()}: {e}") }
 }
 
-fn is_input(path: Path, options: Options) -> Bool {
-  if io.is_same_file(path, options.stations.path()) { return true }
-  if options.feed?.path() is some(feed) { return io.is_same_file(path, feed) }
-
-  // Standard input has no name, but it may have been redirected from a file.
-  Stdin.stat_file() is :ok(feed) and io.stat(path) is some(file) and file.is_same_file(feed)
-}
-
-fn check_doubts_file(options: Options) {
-  doubts = options.doubts else return
-  is_taken = is_input(doubts.path(), options) catch e { fail Failure.bad_input("{e}") }
-  if is_taken { fail Failure.bad_input("--doubts is one of the inputs") }
-}
-
-fn check_levels_file(path: Path, options: Options) {
-  if is_input(path, options) {
-    fail Failure.bad_input("--levels is the feed or the stations file")
-  }
-
-  if io.is_same_file(path, "/dev/stdout") or io.is_same_file(path, "/dev/stderr") {
-    fail Failure.bad_input("--levels is where the output goes")
-  }
-
-  if options.doubts is some(doubts) and lead_to_one_file(path, doubts.path()) {
-    fail Failure.bad_input("--levels is the doubts file")
-  }
-}
-
-// Unlike `io.is_same_file`, this also works for a file that doesn't exist yet.
-fn lead_to_one_file(first: Path, second: Path) -> Bool {
-  if io.is_same_file(first, second) { return true }
-  {
-    (one, other) = (file_details.resolve_link(first), file_details.resolve_link(second))
-    io.is_within(one, other) and io.is_within(other, one)
-  } catch io.Error { reason: :missing | :not_folder, .. } {
-    false  // A folder that's absent is reported when its file is written.
-  }
-}
-
 fn open_levels_file(options: Options) -> LevelsFile? {
   path = try options.levels?.path()
-  check_levels_file(path, options) catch io.Error(e) { fail Failure.bad_input("{e}") }
+  options.check_levels_file(path) catch io.Error(e) { fail Failure.bad_input("{e}") }
   levels_file.open(path) catch fault {
     fail match fault {
       :refused(message) => Failure.bad_input(message)
@@ -196,7 +144,7 @@ fn read_feed(
 // Returns whether there were any doubts.
 fn run(options: Options) -> Bool {
   var gauges = read_stations(options.stations)
-  check_doubts_file(options)
+  options.check_doubts_file()
   var feed = io.reader_or_stdin(options.feed?.path()) catch e { fail Failure.bad_input("{e}") }
   var kept = open_levels_file(options)
   if kept is some(file) { levels.resume(edit gauges, file.at_start) }
@@ -226,15 +174,6 @@ fn run(options: Options) -> Bool {
 
 fn main() -> u8 {
   options = cli.read<Options>("gauges") catch e { return cli.report(e) }
-  has_doubts = run(options) catch failure {
-    return match failure {
-      :bad_input(message) => io.report(2, "gauges: {system.unquoted_line(message)}")
-      :lost_output(message) =>
-        io.report(3, "gauges: output was lost: {system.unquoted_line(message)}")
-      :unsaved_levels(message) =>
-        io.report(3, "gauges: the levels can't be saved: {system.unquoted_line(message)}")
-    }
-  }
-
+  has_doubts = run(options) catch failure { return failure.report() }
   if has_doubts { 1 } else { 0 }
 }
