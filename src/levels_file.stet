@@ -21,7 +21,7 @@ pub type LevelsFile {
 }
 
 // Locks and reads the file, and writes it at once, to find out whether it can be written.
-pub fn open(path: Path) -> LevelsFile fails Fault {
+pub fn LevelsFile.open(path: Path) -> LevelsFile fails Fault {
   check_readable(path) catch e { fail :refused("{e}") }
   var file = LockedFile.open(path) catch e {
     if e.reason == :busy { fail :refused("{path.display()} is in use by another run") }

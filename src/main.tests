@@ -5,6 +5,7 @@ import server/scenarios {
   CommandResult, becomes_true, read_file, run_command, start_command, write_file,
 }
 import unix { SignalKind }
+import ./report
 import ./runs { good, good_rows, refusal, with_tool }
 import ./samples { example_station_list, telegram }
 
