@@ -4,7 +4,7 @@ import ./decoder { Decoder }
 import ./dialects { Dialect, Kind }
 import ./findings { Doubt, Findings, Reading }
 import ./placing
-import ./samples { all_bodies, decode, dry_day_gauges, gauges, telegram }
+import ./samples { all_bodies, decode, gauges_with_rain_left_out, gauges, telegram }
 import ./stations
 import ./units { Measurement }
 import ./words { Splitter, Word }
@@ -21,8 +21,8 @@ fn fact(reading: Reading) -> Fact {
   Fact { station: reading.station, time: reading.time, measurement: reading.measurement, value }
 }
 
-// `dry_day` has the zero that's implied if the station is marked and the body has no rain group.
-// `unsure_rain` is the rain that a marked station has listed instead, as it ends a Cambodian body.
+// The last two apply with `rain_left_out_if_dry`. `dry_day` has the zero that's implied if the
+// body has no rain group, and `unsure_rain` is the rain that's listed as it ends a Cambodian body.
 data Sent { text: Text, facts: List<Fact>, dry_day: List<Fact>, unsure_rain: Fact? }
 
 // No two kinds of group, stations or days have the same value, so one that has moved will show.
@@ -150,13 +150,13 @@ fn is_doubt_about(doubt: Doubt, rain: Fact) -> Bool {
     and doubt.word.group.map(group => group * 1000) == rain.value
 }
 
-// Marking the stations changes no reading, doubt or last level, except that unsure rain is listed
-// and not read. It adds a zero to the middle telegram at most, and never if that was sent with a
-// rain group, even one that was missing.
+// `rain_left_out_if_dry` changes no reading, doubt or last level, except that unsure rain is
+// listed and not read. It adds a zero to the middle telegram at most, and never if that was sent
+// with a rain group, even one that was missing.
 fn Scene.implies_nothing_false(self, feed: [u8]) -> Bool {
-  var plain = Decoder.new(gauges), marked = Decoder.new(dry_day_gauges)
+  var plain = Decoder.new(gauges), left_out = Decoder.new(gauges_with_rain_left_out)
   var expected = samples.decode_with(edit plain, feed)
-  var found = samples.decode_with(edit marked, feed)
+  var found = samples.decode_with(edit left_out, feed)
   if expected.readings.find_where(reading => fact(reading) == @middle.unsure_rain) is some(at) {
     rain = fact(expected.readings.remove(at))
     listed = found.doubts.find_where(doubt => is_doubt_about(doubt, rain)) else return false
@@ -166,7 +166,7 @@ fn Scene.implies_nothing_false(self, feed: [u8]) -> Bool {
   implied = found.readings.filter(reading => reading.value == :implied)
   found.readings.retain(reading => reading.value != :implied)
   found == expected
-    and marked.gauges.all((station, record) => plain.gauges.get(station)?.last == record.last)
+    and left_out.gauges.all((station, record) => plain.gauges.get(station)?.last == record.last)
     and (implied.is_empty() or implied.map(reading => fact(reading)) == @middle.dry_day)
 }
 
@@ -197,9 +197,9 @@ test "every body of every dialect is read exactly" {
   }
 }
 
-test "every body with no rain group implies a dry day, if its station is marked" {
+test "with rain_left_out_if_dry, every body with no rain group implies a dry day" {
   for scene in scenes(each(Dialect.all)) {
-    var feed_decoder = Decoder.new(dry_day_gauges)
+    var feed_decoder = Decoder.new(gauges_with_rain_left_out)
     found = samples.decode_with(edit feed_decoder, scene.feed())
     sure = scene.middle.facts.filter(sent => sent != scene.middle.unsure_rain)
     expect found.readings.map(reading => fact(reading))
@@ -212,14 +212,14 @@ test "every body with no rain group implies a dry day, if its station is marked"
   }
 }
 
-test "whatever else a marked station sends on a dry day, it's read truly or listed" {
+test "with rain_left_out_if_dry, whatever else is sent on a dry day is read truly or listed" {
   dialect = each(Dialect.all)
   station = station_in(dialect)
   first = send(station, fullest_body(dialect), 1)
   for body in all_bodies(dialect) {
     // Leaving the rain out can give a body that the table doesn't have.
     dry = send(station, body.filter(group => group.1 != :rain), 2)
-    var feed_decoder = Decoder.new(dry_day_gauges)
+    var feed_decoder = Decoder.new(gauges_with_rain_left_out)
     found = samples.decode_with(edit feed_decoder, first.text + dry.text)
     truth = first.facts + dry.facts + dry.dry_day
     expect found.readings.all(reading => truth.has(fact(reading)))
@@ -309,7 +309,7 @@ test "wherever the line goes dead and comes back, nothing false is reported" {
   }
 }
 
-test "wherever the line goes dead in a marked station's telegram, no rain turns into a zero" {
+test "with rain_left_out_if_dry, no outage within a telegram turns its rain into a zero" {
   set_time_limit(120s)
   for scene in scenes(each(Dialect.all)) {
     sent = scene.middle.text
@@ -339,7 +339,7 @@ test "if an outage joins two telegrams of one hour, only a dry one that's intact
   size = each(0..=placing.max_groups)  // With different sizes, the closing gives the join away.
   bodies = all_bodies(dialect).filter(body => body.size == size)
   sent = bodies.map(body => send(station_in(dialect), body, 2))
-  var feed_decoder = Decoder.new(dry_day_gauges)
+  var feed_decoder = Decoder.new(gauges_with_rain_left_out)
   for first in sent {
     for second in sent {
       dry = [first, second].filter(one => not one.dry_day.is_empty())

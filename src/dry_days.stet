@@ -11,7 +11,7 @@ import ./placing { Placing }
 // it, a false sign such as 91234 may have been the rain.
 pub fn implied_zero(record: Gauge, opened: Envelope, places: Placing) -> Reading? {
   Envelope { station, time, is_checked, .. } = opened
-  if not record.omits_dry_rain or not is_checked or places.may_have(:rain) { return none }
+  if not record.rain_left_out_if_dry or not is_checked or places.may_have(:rain) { return none }
   Reading { station, time, measurement: :rain, value: :implied, is_checked }
 }
 
@@ -20,6 +20,6 @@ pub fn implied_zero(record: Gauge, opened: Envelope, places: Placing) -> Reading
 pub fn is_unsure_rain(record: Gauge, dialect: Dialect, kind: Kind, ends_body: Bool) -> Bool {
   kind == :rain
     and ends_body
-    and record.omits_dry_rain
+    and record.rain_left_out_if_dry
     and dialects.evaporation_is_like_rain(dialect)
 }

@@ -1,4 +1,4 @@
-// Tests the stations that leave out a dry day's rain. damage.tests tries every body of every
+// Tests stations with `rain_left_out_if_dry`. damage.tests tries every body of every
 // dialect.
 import server/scenarios { read_file, run_command, write_file }
 import ./decoder { Decoder }
@@ -6,11 +6,11 @@ import ./findings { Value }
 import ./levels
 import ./report
 import ./runs { expect_findings, refusal, with_levels, with_tool }
-import ./samples { dry_day_station_list, telegram }
+import ./samples { list_with_rain_left_out, telegram }
 
 // The stations file
 
-test "only a marked station's dry day gets an implied zero" with scenarios {
+test "only a station with rain_left_out_if_dry gets an implied zero" with scenarios {
   stations_file = """
     rain_left_out_if_dry,station,allowed_change_cm_per_day
     yes,51201,50
@@ -32,7 +32,7 @@ test "only a marked station's dry day gets an implied zero" with scenarios {
   with_tool(stations_file, () => expect_findings(feed, readings))
 }
 
-test "a stations file with a wrong mark is refused by its column and line" with scenarios {
+test "a wrong rain_left_out_if_dry is refused by its column and line" with scenarios {
   stations_file = """
     station,allowed_change_cm_per_day,rain_left_out_if_dry
     51201,50,yes
@@ -49,7 +49,7 @@ test "a stations file with a wrong mark is refused by its column and line" with 
   })
 }
 
-test "a stations file whose mark's column has capitals or spaces is refused" with scenarios {
+test "capitals or spaces in the name rain_left_out_if_dry are refused" with scenarios {
   stations_file = each(
     "station,allowed_change_cm_per_day,Rain_left_out_if_dry\n51201,50,yes\n",
     "station,rain_left_out_if_dry ,allowed_change_cm_per_day\n51201,yes,50\n",
@@ -93,7 +93,7 @@ test "an implied zero comes after its telegram's other readings, in every dialec
     81501,2027-01-07T00:00:00Z,air_temperature,30.100,degC,observed,yes
     81501,2027-01-07T00:00:00Z,rain,0.000,mm,implied,yes
     """
-  with_tool(dry_day_station_list, () => expect_findings(feed, readings))
+  with_tool(list_with_rain_left_out, () => expect_findings(feed, readings))
 }
 
 test "an empty body or section implies a dry day, even with no end sign" with scenarios {
@@ -108,7 +108,7 @@ test "an empty body or section implies a dry day, even with no end sign" with sc
     61301,2027-01-07T00:00:00Z,level,7.300,m,observed,yes
     61301,2027-01-07T00:00:00Z,rain,0.000,mm,implied,yes
     """
-  with_tool(dry_day_station_list, () => expect_findings(feed, readings))
+  with_tool(list_with_rain_left_out, () => expect_findings(feed, readings))
 }
 
 test "a late or repeated telegram implies a checked zero, even beside an unchecked level"
@@ -126,7 +126,7 @@ test "a late or repeated telegram implies a checked zero, even beside an uncheck
     51201,2027-01-06T00:00:00Z,level,9.800,m,observed,yes
     51201,2027-01-06T00:00:00Z,rain,0.000,mm,implied,yes
     """
-  with_tool(dry_day_station_list, () => {
+  with_tool(list_with_rain_left_out, () => {
     write_file("levels.csv", levels.header + "51201,2027-01-07T00:00:00Z,9.950,no\n")
     expect_findings(feed, readings, arguments: with_levels)
     expect read_file("levels.csv") == levels.header + "51201,2027-01-08T00:00:00Z,10.120,no\n"
@@ -140,7 +140,7 @@ test "a refused telegram implies nothing, but one with a doubtful level does" wi
     LAO 01027 51299 07071 10995 51299 07071 28762=
     LAO 01027 51201 08071 20012 51201 08071 39583=
     """
-  with_tool(dry_day_station_list, () => {
+  with_tool(list_with_rain_left_out, () => {
     run = run_command("--stations stations", input: feed)
     expect run.exit_code == 1 and run.stderr.ends_with("4,20012,51201,no_last_level\n")
     expect run.stdout
@@ -151,13 +151,13 @@ test "a refused telegram implies nothing, but one with a doubtful level does" wi
 // When it isn't
 
 // The rain readings that a telegram gives, if its Lao station leaves out a dry day's rain.
-fn rain_if_marked(feed: Str) -> List<(Value, Bool)> {
-  var decoder = Decoder.new(samples.dry_day_gauges)
+fn rain_readings(feed: Str) -> List<(Value, Bool)> {
+  var decoder = Decoder.new(samples.gauges_with_rain_left_out)
   rains = samples.decode_with(edit decoder, feed).readings.filter(each => each.measurement == :rain)
   rains.map(reading => (reading.value, reading.is_checked))
 }
 
-test "a marked station's rain group is read as any other's, except in Cambodia" with scenarios {
+test "a rain group is read as any other station's, except in Cambodia" with scenarios {
   feed = """
     MMR 01027 41001 07072 66666 30050 41001 07072 93889=
     LAO 01027 51201 07073 10995 99999 10000 51201 07073 38569=
@@ -174,28 +174,28 @@ test "a marked station's rain group is read as any other's, except in Cambodia" 
     81501,2027-01-07T00:00:00Z,rain,0.300,mm,observed,yes
     """
   doubts = "4,00012,71401,meaning_unsure"
-  with_tool(dry_day_station_list, () => expect_findings(feed, readings, doubts))
+  with_tool(list_with_rain_left_out, () => expect_findings(feed, readings, doubts))
 }
 
-test "a marked station's rain that wasn't taken stays missing" {
-  expect rain_if_marked(telegram(51_201, "99999 {each("1////", "19999")}")) == [(:missing, true)]
+test "rain that wasn't taken stays missing" {
+  expect rain_readings(telegram(51_201, "99999 {each("1////", "19999")}")) == [(:missing, true)]
 }
 
 test "a rain group that's garbled, dropped or doubtful implies nothing" {
   (sent, arrived) =
     each(("10125", "1?125"), ("10125 ", ""), ("10125 ", "10125"), ("99999 ", ""), ("20042 ", ""))
-  expect rain_if_marked(telegram(51_201, "99999 10125 20042").replace(sent, arrived)) == []
+  expect rain_readings(telegram(51_201, "99999 10125 20042").replace(sent, arrived)) == []
 }
 
 test "a dry telegram implies nothing either, if what it lost could have been rain" {
-  expect rain_if_marked(telegram(51_201, "10845 33120 99999").replace("33120 ", "")) == []
-  expect rain_if_marked(telegram(51_201, "10845 99999 20042").replace("20042", each("2?042", "")))
+  expect rain_readings(telegram(51_201, "10845 33120 99999").replace("33120 ", "")) == []
+  expect rain_readings(telegram(51_201, "10845 99999 20042").replace("20042", each("2?042", "")))
     == []
 }
 
 test "a telegram whose sum can't be checked implies nothing, even if it had no room for rain" {
-  expect rain_if_marked(telegram(51_201, "33120 40254").replace("33120", each("33?20", ""))) == []
-  expect rain_if_marked("LAO 01027 51201 07070 51201 07070 1756?=") == []
+  expect rain_readings(telegram(51_201, "33120 40254").replace("33120", each("33?20", ""))) == []
+  expect rain_readings("LAO 01027 51201 07070 51201 07070 1756?=") == []
 }
 
 test "a damaged telegram implies no zero, whether or not it had room for rain" with scenarios {
@@ -211,7 +211,7 @@ test "a damaged telegram implies no zero, whether or not it had room for rain" w
     1,33?20,51201,garbled
     2,10?25,51201,garbled
     """
-  with_tool(dry_day_station_list, () => expect_findings(feed, readings, doubts))
+  with_tool(list_with_rain_left_out, () => expect_findings(feed, readings, doubts))
 }
 
 test "an outage that joins a report to its correction doesn't turn their rain into a zero"
@@ -231,7 +231,7 @@ test "an outage that joins a report to its correction doesn't turn their rain in
     1,40300,51201,meaning_unsure
     1,,51201,dropped
     """
-  with_tool(dry_day_station_list, () => expect_findings(feed, readings, doubts))
+  with_tool(list_with_rain_left_out, () => expect_findings(feed, readings, doubts))
 }
 
 test "a zero is implied only if its telegram's sum is checked, which noise doesn't prevent"
@@ -252,12 +252,12 @@ test "a zero is implied only if its telegram's sum is checked, which noise doesn
     2,04?71,61301,garbled
     3,XX,,garbled
     """
-  with_tool(dry_day_station_list, () => expect_findings(feed, readings, doubts))
+  with_tool(list_with_rain_left_out, () => expect_findings(feed, readings, doubts))
 }
 
 test "with a right sum, a false sign keeps the zero back only if it could have been the rain" {
-  expect rain_if_marked(telegram(51_201, "99999 91234")) == []
-  expect rain_if_marked(telegram(51_201, "10845 91234")) == [(:implied, true)]
+  expect rain_readings(telegram(51_201, "99999 91234")) == []
+  expect rain_readings(telegram(51_201, "10845 91234")) == [(:implied, true)]
 }
 
 test "a false sign is listed, and the zero is implied if it couldn't have been rain"
@@ -275,12 +275,12 @@ test "a false sign is listed, and the zero is implied if it couldn't have been r
     1,91234,51201,garbled
     2,91234,51201,garbled
     """
-  with_tool(dry_day_station_list, () => expect_findings(feed, readings, doubts))
+  with_tool(list_with_rain_left_out, () => expect_findings(feed, readings, doubts))
 }
 
 // Cambodia's rain that could be evaporation
 
-test "a marked Cambodian station's rain is unsure if it ends its body" with scenarios {
+test "a Cambodian station's rain is unsure if it ends its body" with scenarios {
   feed = """
     KHM 01027 71401 07073 00995 77777 00042 71401 07073 36789=
     KHM 01027 71401 08073 10002 77777 00000 71401 08073 47754=
@@ -296,10 +296,10 @@ test "a marked Cambodian station's rain is unsure if it ends its body" with scen
     2,00000,71401,meaning_unsure
     3,0////,71401,meaning_unsure
     """
-  with_tool(dry_day_station_list, () => expect_findings(feed, readings, doubts))
+  with_tool(list_with_rain_left_out, () => expect_findings(feed, readings, doubts))
 }
 
-test "rain is sure if evaporation follows it, or its station is unmarked or not Cambodian"
+test "rain is sure if evaporation follows it, or its station always sends it or isn't Cambodian"
     with scenarios {
   stations_file = """
     station,allowed_change_cm_per_day,rain_left_out_if_dry,Rain gauge
@@ -345,5 +345,5 @@ test "in a damaged Cambodian body too, rain is unsure just when it's the last gr
     2,00?42,71401,garbled
     3,00?12,71401,garbled
     """
-  with_tool(dry_day_station_list, () => expect_findings(feed, readings, doubts))
+  with_tool(list_with_rain_left_out, () => expect_findings(feed, readings, doubts))
 }

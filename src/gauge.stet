@@ -28,7 +28,7 @@ const max_lateness = 168h
 pub type Gauge {
   pub readonly dialect: Dialect,
   daily_change: DailyChange,
-  pub readonly omits_dry_rain: Bool,  // It sends no rain group when no rain has fallen.
+  pub readonly rain_left_out_if_dry: Bool,  // It sends no rain group when no rain has fallen.
   pub readonly last: LastLevel = :never_had,
 }
   // A station's time is never lost, and never goes back unless it's by more than a week.
@@ -41,15 +41,15 @@ pub type Gauge {
 pub fn Gauge.new(
   dialect: Dialect,
   daily_change: DailyChange,
-  omits_dry_rain: Bool = false,
+  rain_left_out_if_dry: Bool = false,
 ) -> Gauge {
-  Gauge { dialect, daily_change, omits_dry_rain }
+  Gauge { dialect, daily_change, rain_left_out_if_dry }
 }
 
 // The same station's record, as an earlier run left it.
 pub fn Gauge.resumed(self, last: LastLevel) -> Gauge {
   claim result.last == last and result.dialect == @dialect and result.daily_change == @daily_change
-  claim result.omits_dry_rain == @omits_dry_rain
+  claim result.rain_left_out_if_dry == @rain_left_out_if_dry
 
   Gauge { ..self, last }
 }

@@ -45,6 +45,7 @@ pub fn touched_by(found: Findings, gauges: Gauges) -> List<(Station, LastLevel)>
   touched
 }
 
+// The `checked` cell is the level's mark.
 pub const header = "station,time,level_m,checked\n"
 
 // There's a row for each station that has a time, in order of station.

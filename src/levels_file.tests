@@ -8,7 +8,7 @@ import ./report
 import ./runs {
   doubts_for, expect_findings, good, good_levels, good_rows, refusal, with_levels, with_tool,
 }
-import ./samples { dry_day_station_list, example_station_list, telegram }
+import ./samples { list_with_rain_left_out, example_station_list, telegram }
 
 // What a run starts from
 
@@ -184,7 +184,7 @@ test "a bad levels file is refused by its line, and left as it was" with scenari
 
 test "a levels file with a column of notes is refused, and keeps them" with scenarios {
   noted = "station,time,level_m,checked,note\n51201,2027-01-07T00:00:00Z,9.950,yes,by telephone\n"
-  with_tool(dry_day_station_list, () => {
+  with_tool(list_with_rain_left_out, () => {
     write_file("levels.csv", noted)
     expect run_command(with_levels, input: "LAO 01027 51201 08071 20012 51201 08071 39583=\n")
       == refusal(

@@ -405,7 +405,7 @@ pub spec fn is_right(placing: Placing, body: [Sent]) -> Bool {
   every index in 0..body.size { is_right_at(placing, body, index) }
 }
 
-// A group that arrived has its own kind or none, and is marked if the next was dropped.
+// A group that arrived has its own kind or none, and is flagged if the next was dropped.
 pub spec fn is_right_at(placing: Placing, body: [Sent], index: Int) -> Bool {
   sent = body.get(index) else return false
   if sent.is_dropped { return true }

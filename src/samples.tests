@@ -18,14 +18,14 @@ pub const station_list = """
 pub const gauges = stations.parse(station_list)
 
 // The same stations. All but 51202 leave out a dry day's rain.
-pub const dry_day_station_list: Text = station_list.lines()
+pub const list_with_rain_left_out: Text = station_list.lines()
   .map(row => {
     if row.starts_with("station") { return "{row},rain_left_out_if_dry\n" }
     if row.starts_with("51202") { "{row},no\n" } else { "{row},yes\n" }
   })
   .join("")
 
-pub const dry_day_gauges = stations.parse(dry_day_station_list)
+pub const gauges_with_rain_left_out = stations.parse(list_with_rain_left_out)
 
 // These allow larger changes, such as 150 cm a day for 51201 and 40 for 61301.
 pub const example_station_list: Str = embed "../example/stations.csv"

@@ -32,21 +32,23 @@ ListedTwice is Shown {
   fn text(self) -> LogLine { "station {@station} is listed twice" }
 }
 
-const mark_column = "rain_left_out_if_dry"
+const rain_left_out_column = "rain_left_out_if_dry"
 
 pub data MistypedColumn { line: Size }
 
 MistypedColumn is Shown {
   fn text(self) -> LogLine {
-    "line {@line}: write {mark_column} in small letters, with no spaces around it"
+    "line {@line}: write {rain_left_out_column} in small letters, with no spaces around it"
   }
 }
 
-// The mark's column is optional and others are ignored, so a near miss would mark no station.
+// This column is optional and others are ignored, so a near miss would pass for no in every row.
 fn check_header(text: Str) {
   var rows = csv.reader(text, ',')
   if not rows.next() { return }
-  if rows.row.any(name => name != mark_column and unicode.name_key(name) == mark_column) {
+  if rows.row.any(
+    name => name != rain_left_out_column and unicode.name_key(name) == rain_left_out_column
+  ) {
     fail MistypedColumn { line: rows.line }
   }
 }
@@ -63,13 +65,13 @@ pub fn parse(text: Str) -> Gauges {
 
   check_header(text)
   var gauges: Gauges = Map()
-  options = csv.RecordOptions { allow_missing: [mark_column] }
+  options = csv.RecordOptions { allow_missing: [rain_left_out_column] }
   for entry in csv.decode<Entry>(text, ',', options) {
     if gauges.has(entry.station) { fail ListedTwice { station: entry.station } }
     gauges[entry.station] = Gauge.new(
       dialect_of(entry.station),
       entry.allowed_change_cm_per_day,
-      omits_dry_rain: entry.rain_left_out_if_dry == :yes,
+      rain_left_out_if_dry: entry.rain_left_out_if_dry == :yes,
     )
   }
 

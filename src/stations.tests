@@ -23,21 +23,20 @@ test "an empty file isn't a list of stations" {
   expect parse(each("", "station\n51201\n", "51201,50\n")) fails
 }
 
-const header_with_mark = "station,allowed_change_cm_per_day,rain_left_out_if_dry\n"
+const header_with_rain_left_out = "station,allowed_change_cm_per_day,rain_left_out_if_dry\n"
 
-test "only yes marks a station as leaving out a dry day's rain" {
-  gauges = parse(header_with_mark + "51201,50,yes\n51202,50,no\n51203,50,\n51204,50,\"\"\n")
-  expect gauges.values().map(record => record.omits_dry_rain) == [true, false, false, false]
-  expect parse(header + "51201,50\n").get(51_201)?.omits_dry_rain == false
+test "only yes sets rain_left_out_if_dry" {
+  gauges =
+    parse(header_with_rain_left_out + "51201,50,yes\n51202,50,no\n51203,50,\n51204,50,\"\"\n")
+  expect gauges.values().map(record => record.rain_left_out_if_dry) == [true, false, false, false]
+  expect parse(header + "51201,50\n").get(51_201)?.rain_left_out_if_dry == false
 }
 
-test "any other mark is refused by its column and line" {
-  mark = each("true", "false", "1", "0", "y", "Yes", "NO", " yes", "no ", " ", "none", "null")
-  expect parse(header_with_mark + "51201,50,yes\n51202,50,{mark}\n") fails csv.RecordError {
-    column: "rain_left_out_if_dry",
-    line: 3,
-    ..,
-  }
+test "any other answer is refused by its column and line" {
+  answer = each("true", "false", "1", "0", "y", "Yes", "NO", " yes", "no ", " ", "none", "null")
+  expect parse(
+    header_with_rain_left_out + "51201,50,yes\n51202,50,{answer}\n"
+  ) fails csv.RecordError { column: "rain_left_out_if_dry", line: 3, .. }
 }
 
 test "a mistyped name is refused by its line, even beside the right one or with no rows" {
@@ -52,7 +51,7 @@ test "a mistyped name is refused by its line, even beside the right one or with 
 
 test "any other misspelling is just another column" {
   name = each("rain left out if dry", "rain_left_out", "rain_left_out_if_dry_2", "Station")
-  expect parse("{name},{header}yes,51201,50\n").get(51_201)?.omits_dry_rain == false
+  expect parse("{name},{header}yes,51201,50\n").get(51_201)?.rain_left_out_if_dry == false
 }
 
 table Space | text: Str {
@@ -61,7 +60,7 @@ table Space | text: Str {
   no_break  | "\u{a0}"
 }
 
-// A way to type the name of the mark's column, and whether it goes before the other columns.
+// A way to type the name `rain_left_out_if_dry`, and whether it goes before the other columns.
 data Spelling {
   is_exact: Bool,
   before: List<Space>,
@@ -83,7 +82,7 @@ fn Spelling.name(self) -> Text {
     + @after.map(space => space.text).join("")
 }
 
-test "however its column is typed, a mark counts or the file is refused with the right name" (
+test "however the column's name is typed, a yes counts or the file is refused with the right name" (
   spellings: List<Spelling>,
 ) {
   var names = "station,allowed_change_cm_per_day", row = "51201,50"
@@ -108,6 +107,6 @@ test "however its column is typed, a mark counts or the file is refused with the
     return
   }
 
-  expect gauges.get(51_201)?.omits_dry_rain == not spellings.is_empty()
+  expect gauges.get(51_201)?.rain_left_out_if_dry == not spellings.is_empty()
   expect is_right
 }

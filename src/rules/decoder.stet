@@ -69,9 +69,13 @@ spec fn Telegram.is_sign(self, at: Int) -> Bool {
   group % 11_111 == 0 and @dialect.is_sign_digit(group / 10_000)
 }
 
-// A marked Cambodian station's rain could be its evaporation, if it's the last group in its body.
+// With `rain_left_out_if_dry`, a Cambodian station's rain could be its evaporation, if it's the
+// last group in its body.
 spec fn Telegram.is_unsure_rain(self, at: Int, record: Gauge) -> Bool {
-  record.omits_dry_rain and @dialect == :cambodia and at == @body().size - 1 and @must_be(at, :rain)
+  record.rain_left_out_if_dry
+    and @dialect == :cambodia
+    and at == @body().size - 1
+    and @must_be(at, :rain)
 }
 
 // A reading has its own telegram's station and time, and its own group's measurement and value.
@@ -231,12 +235,15 @@ spec fn Telegram.is_listed_in(self, doubts: [Doubt]) -> Bool {
   }
 }
 
-// This follows the body's readings, if the station is marked, the telegram is whole and no rain
-// group can have been sent.
+// This follows the body's readings, if the station has `rain_left_out_if_dry`, the telegram is
+// whole and no rain group can have been sent.
 spec fn Telegram.implied_rain(self, record: Gauge) -> [Reading] {
   station = @station() else return []
   time = envelope.time_in(@dialect, @groups()) else return []
-  if not record.omits_dry_rain or not envelope.is_whole(@groups()) or @may_have_rain() { return [] }
+  if not record.rain_left_out_if_dry or not envelope.is_whole(@groups()) or @may_have_rain() {
+    return []
+  }
+
   [Reading { station, time, measurement: :rain, value: :implied, is_checked: true }]
 }
 
@@ -249,12 +256,13 @@ spec fn Telegram.other_doubts(self) -> [Doubt] {
     + range_list(0, @dropped()).map(_ => gap)
 }
 
-// A telegram never gives two rain readings. One that's implied is a marked station's, is borne out
-// by a sum that's right, and never stands for a rain group that was sent, whatever became of that.
+// A telegram never gives two rain readings. One that's implied is from a station with
+// `rain_left_out_if_dry`, is borne out by a sum that's right, and never stands for a rain group
+// that was sent, whatever became of that.
 spec fn Telegram.has_sound_rain(self, gauges: Gauges, readings: [Reading]) -> Bool {
   readings.count(reading => reading.measurement == :rain) <= 1 and every reading in readings {
     if reading.value == :implied {
-      gauges.get(reading.station)?.omits_dry_rain == true
+      gauges.get(reading.station)?.rain_left_out_if_dry == true
         and reading.is_checked
         and envelope.is_whole(@groups())
         and envelope.is_sound(@dialect, @groups())
@@ -267,10 +275,11 @@ spec fn Telegram.has_sound_rain(self, gauges: Gauges, readings: [Reading]) -> Bo
   }
 }
 
-// If a marked station may have left out its rain group, no other group is written as rain.
+// If a station with `rain_left_out_if_dry` may have left out its rain group, no other group is
+// written as rain.
 spec fn Telegram.invents_no_rain(self, gauges: Gauges, readings: [Reading]) -> Bool {
   every reading in readings, body: List<Sent> {
-    if gauges.get(reading.station)?.omits_dry_rain == true and @is_dry_form_of(body) {
+    if gauges.get(reading.station)?.rain_left_out_if_dry == true and @is_dry_form_of(body) {
       reading.measurement != :rain or reading.value == :implied
     }
   }
