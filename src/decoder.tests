@@ -15,7 +15,7 @@ fn is_refused(feed: Str, reason: Reason) -> Bool {
     and found.doubts.map(doubt => doubt.reason) == List.filled(feed.words().count() - 1, reason)
 }
 
-test "a whole telegram gives checked readings and no doubts" {
+test "a telegram that arrives as it was sent gives checked readings and no doubts" {
   time = Moment.from_seconds(1_799_280_000)  // This is midnight UTC on 7 January 2027.
   reading = Reading {
     station: 51_201,
@@ -153,7 +153,7 @@ test "the start of one station's telegram isn't joined to the end of another's" 
   )
 }
 
-test "a whole telegram is read even if something runs into its call sign" {
+test "a telegram is read even if something runs into its call sign" {
   // These are a byte-order mark, a garbled line break and a telegram that was cut off.
   before = each("\u{feff}", "=#", "LAO 01027 51201 07071 109")
   expect values(before + telegram(51_202, "10020")) == [(:level, :observed(200))]

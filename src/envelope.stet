@@ -1,4 +1,4 @@
-// Checks the groups around a telegram's body, which say whose it is and whether it's whole.
+// Checks the groups around a telegram's body, which say whose it is and whether its sum is right.
 //
 //   MMYYY SSSSS DDHHN   the heading: month and year, station, then day, hour and the body's size
 //   …                   the body
@@ -21,7 +21,7 @@ pub data Envelope {
   station: Station,
   time: Moment,
   dropped: Count,    // How many of the body's groups never arrived.
-  is_checked: Bool,  // The sum can be checked only if every group could be read.
+  is_checked: Bool,  // Whether it's checkable. If so, its sum is right.
 }
 
 // A group that arrived garbled is none.
@@ -40,10 +40,10 @@ pub fn open(dialect: Dialect, groups: [Group?]) -> Envelope fails Fault {
   }
 
   // Nothing else is refused, and the time is the heading's. It's marked as checked just when it's
-  // whole, and then its sum is right.
+  // checkable, and then its sum is right.
   claim succeeds == is_sound(dialect, groups)
   claim if succeeds { result.time == time_in(dialect, groups) }
-  claim if succeeds { result.is_checked == is_whole(groups) }
+  claim if succeeds { result.is_checked == is_checkable(groups) }
 
   [some(month), some(number), some(stamp), ..] = groups else fail :bad_heading
   station = Station.of(number) else fail :bad_heading
@@ -89,11 +89,12 @@ pub spec fn is_sound(dialect: Dialect, groups: [Group?]) -> Bool {
     and groups[last - 2] == station
     and groups[last - 1] == stamp
     and groups.size - 6 <= stamp % 10
-    and (not is_whole(groups) or groups[last] == total(groups[..last]) % 100_000)
+    and (not is_checkable(groups) or groups[last] == total(groups[..last]) % 100_000)
 }
 
-// Whether every group that the heading counts has arrived, and every group can be read.
-pub spec fn is_whole(groups: [Group?]) -> Bool {
+// Whether the sum can be checked: every group that the heading counts has arrived, and all of them
+// are numbers. The body can still be damaged, since a false sign such as 91234 is a number.
+pub spec fn is_checkable(groups: [Group?]) -> Bool {
   [_, _, some(stamp), ..] = groups else return false
   groups.size - 6 == stamp % 10 and every group in groups { group is not none }
 }
@@ -105,8 +106,10 @@ pub spec fn time_in(dialect: Dialect, groups: [Group?]) -> Moment? {
 
 spec fn total(groups: [Group?]) -> Int { groups.sum(group => group else 0) }
 
-// If any one group of a whole telegram turns into another number, the telegram is refused.
+// If any one group of a checkable telegram turns into another number, the telegram is refused.
 pub proof fn changed_group_is_noticed(dialect: Dialect, groups: [Group?], at: Int, other: Group) {
-  require is_sound(dialect, groups) and is_whole(groups), 0 <= at < groups.size, groups[at] != other
+  require is_sound(dialect, groups) and is_checkable(groups),
+    0 <= at < groups.size,
+    groups[at] != other
   claim not is_sound(dialect, groups.with_item_at(at, other))
 }

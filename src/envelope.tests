@@ -1,23 +1,23 @@
 fn group_of(text: Str) -> Group { text.parse_digits(10) else panic("that's a group") }
 
-const whole_text = "01027 51201 07072 10845 33120 51201 07072 61538"
-const whole: List<Group?> = whole_text.words().map(word => some(group_of(word)))
+const sent_text = "01027 51201 07072 10845 33120 51201 07072 61538"
+const sent: List<Group?> = sent_text.words().map(word => some(group_of(word)))
 
 fn with_group(index: Int, group: Group?) -> List<Group?> {
-  var groups = copy whole
+  var groups = copy sent
   groups[index] = group
   groups
 }
 
-fn without(index: Int) -> List<Group?> { whole[..index] + whole[index + 1..] }
+fn without(index: Int) -> List<Group?> { sent[..index] + sent[index + 1..] }
 
 fn utc(dialect: Dialect, month: Str, stamp: Str) -> Text? {
   "{time.Timestamp.of(try read_time(dialect, group_of(month), group_of(stamp)))}"
 }
 
-test "a whole telegram is checked" {
+test "a telegram that arrives as it was sent is checked" {
   time_sent = time.parse("2027-01-07T00:00:00Z") else panic("that's a time")
-  expect open(:laos, whole)
+  expect open(:laos, sent)
     == Envelope { station: 51_201, time: time_sent, dropped: 0, is_checked: true }
 }
 
@@ -33,13 +33,13 @@ test "a time that doesn't exist is refused" {
 }
 
 test "a call sign has to be that of the station's country" {
-  expect open(:thailand, whole) fails :bad_heading
+  expect open(:thailand, sent) fails :bad_heading
 }
 
 test "any other number in place of any group is noticed" {
-  index = each(0..whole.size)
+  index = each(0..sent.size)
   for group in 0..100_000 {
-    if whole[index] != group { expect open(:laos, with_group(index, group)) fails }
+    if sent[index] != group { expect open(:laos, with_group(index, group)) fails }
   }
 }
 
@@ -53,11 +53,11 @@ test "a damaged heading or closing is refused" {
   expect open(:laos, with_group(each(0, 1, 2), none)) fails :bad_heading
   expect open(:laos, with_group(each(5, 6), none)) fails :bad_closing
   expect open(:laos, without(each(0, 1, 2, 5, 6, 7))) fails
-  expect open(:laos, whole[..each(0..whole.size)]) fails
+  expect open(:laos, sent[..each(0..sent.size)]) fails
 }
 
 test "a group too many is refused" {
-  expect open(:laos, whole[..4] + whole[3..]) fails :too_many_groups
+  expect open(:laos, sent[..4] + sent[3..]) fails :too_many_groups
 }
 
 test "a wrong sum is refused" { expect open(:laos, with_group(3, 10_846)) fails :wrong_sum }

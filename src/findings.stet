@@ -28,7 +28,7 @@ pub type Reason =
   | no_last_level
   | no_level_fits
   | several_levels_fit
-  // These are about a whole telegram, and are given for each of its groups.
+  // These are about all of a telegram, and are given for each of its groups.
   | bad_heading
   | bad_closing
   | too_many_groups

@@ -67,13 +67,13 @@ fn Model.read(edit self, report: Report) {
   if report.damage is :garbled_level | :wrong_sum { return }
   station = report.sender.station
   unit = units.usual_unit(stations.dialect_of(station), :level)
-  is_whole = report.damage == :undamaged
+  is_checkable = report.damage == :undamaged
   match report.form {
-    :missing_full | :missing_short => @values.push((station, :missing, is_whole))
+    :missing_full | :missing_short => @values.push((station, :missing, is_checkable))
     :too_long => @refusals.push((station, :too_many_digits))
     :full => {
-      @keep(report, (report.level, is_whole))
-      @values.push((station, :observed(unit.convert(report.level)), is_whole))
+      @keep(report, (report.level, is_checkable))
+      @values.push((station, :observed(unit.convert(report.level)), is_checkable))
     }
     :short => match @levels_that_fit(report) {
       none => @refusals.push((station, :no_last_level))
@@ -82,7 +82,7 @@ fn Model.read(edit self, report: Report) {
         @refusals.push((station, :no_level_fits))
       }
       some([level]) => {
-        is_checked = is_whole and @last.get(station) is some((_, true))
+        is_checked = is_checkable and @last.get(station) is some((_, true))
         @keep(report, (level, is_checked))
         @values.push((station, :restored(unit.convert(level)), is_checked))
       }
@@ -208,27 +208,29 @@ fn readings_of(reports: [Report]) -> List<Reading> {
 // Whatever the unchecked telegrams hold, true or false, each reading that's marked as checked would
 // have been the same without them.
 fn needs_no_unchecked_telegram(reports: [Report]) -> Bool {
-  whole = reports.filter(report => report.damage == :undamaged)
-  without = readings_of(whole)
+  checked = reports.filter(report => report.damage == :undamaged)
+  without = readings_of(checked)
   readings_of(reports).all(reading => not reading.is_checked or without.has(reading))
 }
 
-// An unchecked telegram's time can decide whether a whole one is late. Even so, each reading that's
-// marked as checked is one that the whole telegrams give by themselves, from one of them onward.
-fn comes_from_whole_telegrams(reports: [Report]) -> Bool {
-  whole = reports.filter(report => report.damage == :undamaged)
+// An unchecked telegram's time can decide whether a checked one is late. Even so, each reading
+// that's marked as checked is one that the checked telegrams give by themselves, from one of them
+// onward.
+fn comes_from_checked_telegrams(reports: [Report]) -> Bool {
+  checked = reports.filter(report => report.damage == :undamaged)
   var without = List<Reading>()
-  for start in 0..whole.size { without += readings_of(whole[start..]) }
+  for start in 0..checked.size { without += readings_of(checked[start..]) }
   readings_of(reports).all(reading => not reading.is_checked or without.has(reading))
 }
 
-// Puts the whole telegrams in order of time, and leaves the damaged ones where they are.
-fn with_whole_in_order(take reports: List<Report>) -> List<Report> {
-  whole = reports.filter(report => report.damage == :undamaged).sorted_by(report => report.hours())
+// Puts the checked telegrams in order of time, and leaves the damaged ones where they are.
+fn with_checked_in_order(take reports: List<Report>) -> List<Report> {
+  checked =
+    reports.filter(report => report.damage == :undamaged).sorted_by(report => report.hours())
   var next = 0
   for edit report in reports {
     if report.damage != :undamaged { continue }
-    report = whole[next]
+    report = checked[next]
     next += 1
   }
 
@@ -237,16 +239,16 @@ fn with_whole_in_order(take reports: List<Report>) -> List<Report> {
 
 test "no checked reading rests on an unchecked telegram" (sender: Sender, reports: List<Report>) {
   first = Report { sender, day: 1, level: 2000, form: :full }
-  expect comes_from_whole_telegrams([first] + reports)
-  expect needs_no_unchecked_telegram(with_whole_in_order([first] + reports))
+  expect comes_from_checked_telegrams([first] + reports)
+  expect needs_no_unchecked_telegram(with_checked_in_order([first] + reports))
 
   // One station's reports on one day are the likeliest to be restored from each other.
   close = reports.map(report => Report { ..report, sender, day: 1 })
-  expect comes_from_whole_telegrams([first] + close)
+  expect comes_from_checked_telegrams([first] + close)
   expect needs_no_unchecked_telegram([first] + close.map(report => Report { ..report, hour: 7 }))
 }
 
-test "an unchecked telegram's time can keep a whole one from being late" {
+test "an unchecked telegram's time can keep a checked one from being late" {
   newest = Report { sender: :thailand, day: 9, level: 1900, form: :full }
   damaged = Report { ..newest, day: 1, damage: :garbled_sum }
   older = Report { ..newest, day: 8, level: 2010 }
@@ -256,7 +258,7 @@ test "an unchecked telegram's time can keep a whole one from being late" {
   feed = [newest, damaged, older, short]
   expect readings_of(feed).last()
     is some(Reading { value: :restored(20_000), is_checked: true, .. })
-  expect comes_from_whole_telegrams(feed)
+  expect comes_from_checked_telegrams(feed)
 }
 
 // Reads a feed as a run that starts from this levels file would, and brings the file up to date.
@@ -290,9 +292,9 @@ fn expect_same_in_runs(reports: [(Report, Bool)]) {
     feed.clear()
   }
 
-  whole = decode(reports.map(((report, _)) => report.text()).join(""))
-  expect in_runs.readings == whole.readings
-  expect without_lines(in_runs.doubts) == without_lines(whole.doubts)
+  in_one_run = decode(reports.map(((report, _)) => report.text()).join(""))
+  expect in_runs.readings == in_one_run.readings
+  expect without_lines(in_runs.doubts) == without_lines(in_one_run.doubts)
 }
 
 test "cutting a feed into runs that share their levels changes no reading, mark or doubt" (

@@ -128,7 +128,7 @@ pub fn place(dialect: Dialect, clues: [Clue], dropped: Count) -> Placing? {
     }
   }
 
-  // Clues that no body could have left are refused, and a whole body has all of its groups placed.
+  // Clues that no body could have left are refused, and an undamaged one is placed in full.
   claim if result is not none { is_possible(dialect, clues, dropped) }
   claim if result is some(placing) and dropped == 0 and not clues.has(unreadable) {
     is_certain(placing, clues.size)
@@ -138,18 +138,18 @@ pub fn place(dialect: Dialect, clues: [Clue], dropped: Count) -> Placing? {
   claim if result is some(placing) { knows_kinds(placing, dialect, clues, dropped) }
 
   if dropped == 0 and not clues.has(unreadable) {
-    place_whole(dialect, clues)
+    place_undamaged(dialect, clues)
   } else {
     place_damaged(dialect, clues, dropped)
   }
 }
 
-// Most bodies are whole, and then there's only one way through the table.
-fn place_whole(dialect: Dialect, clues: [Clue]) -> Placing? {
+// Most bodies are undamaged, and then there's only one way through the table.
+fn place_undamaged(dialect: Dialect, clues: [Clue]) -> Placing? {
   require clues.size <= max_groups
   proved require not clues.has(unreadable)
   claim every body: List<Sent> {
-    if is_whole(body, dialect, clues) { result is some(placing) and is_right(placing, body) }
+    if is_undamaged(body, dialect, clues) { result is some(placing) and is_right(placing, body) }
   }
 
   claim if result is some(placing) {
@@ -168,31 +168,31 @@ fn place_whole(dialect: Dialect, clues: [Clue]) -> Placing? {
     // The kinds that were sent are those of the one way through the table.
     invariant every kind: Kind { placing.may_have(kind) == includes(so_far, kind) }
     invariant every body: List<Sent> {
-      if is_whole(body, dialect, clues) {
+      if is_undamaged(body, dialect, clues) {
         kinds == only(kind_before(body, at))
           and every done in 0..at { has(placing.possible[done], body[done].kind) }
       }
     }
 
     prove every body: List<Sent> {
-      if is_whole(body, dialect, clues) {
+      if is_undamaged(body, dialect, clues) {
         tables[Int(dialect)][clue][kinds.trailing_zeros()] == only(body[at].kind)
       }
     } by {
-      whole_move(body, dialect, clues, at)
+      undamaged_move(body, dialect, clues, at)
     }
 
-    proof whole_step(so_far, dialect, clues, at)
+    proof undamaged_step(so_far, dialect, clues, at)
     kinds = tables[Int(dialect)][clue][kinds.trailing_zeros()]
     if kinds == 0 { return none }
-    proof includes_one_more(so_far, whole_group(so_far, dialect, clue), placing.sent)
-    spec so_far = so_far + [whole_group(so_far, dialect, clue)]
+    proof includes_one_more(so_far, undamaged_group(so_far, dialect, clue), placing.sent)
+    spec so_far = so_far + [undamaged_group(so_far, dialect, clue)]
     placing.possible[at] = kinds
     placing.sent |= kinds
   }
 
   prove every body: List<Sent> {
-    if is_whole(body, dialect, clues) { is_right(placing, body) }
+    if is_undamaged(body, dialect, clues) { is_right(placing, body) }
   } by {
     nothing_is_dropped(body)
   }

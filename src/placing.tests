@@ -5,7 +5,7 @@ fn kinds_of(dialect: Dialect, clues: [Clue], dropped: Count = 0) -> List<Kind?>?
   List.filled_by(clues.size, index => placing.kind(index))
 }
 
-test "a whole body is placed by its table" {
+test "an undamaged body is placed by its table" {
   expect kinds_of(:laos, [1, 8, 3, 9, 1])
     == [:level, :flow_sign, :flood_discharge, :section_sign, :rain]
   expect kinds_of(:laos, []) == []

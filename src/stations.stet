@@ -7,7 +7,7 @@ import ./gauge { DailyChange, Gauge }
 import ./words { Group, first_digit }
 
 // The first digit is the country's. No month or time group begins with one of these, so a heading
-// that has lost a group can't pass for a whole one.
+// that has lost a group can't pass for a complete one.
 pub type Station = Int where 40_000 <= it <= 89_999
 
 pub fn dialect_of(station: Station) -> Dialect {

@@ -5,14 +5,14 @@ spec fn Telegram.is_opened_as(self, opened: Envelope) -> Bool {
   @station() == opened.station
     and stations.dialect_of(opened.station) == @dialect
     and envelope.time_in(@dialect, @groups()) == opened.time
-    and envelope.is_whole(@groups()) == opened.is_checked
+    and envelope.is_checkable(@groups()) == opened.is_checked
     and @dropped() == opened.dropped
 }
 
 spec fn Telegram.is_placed_as(self, places: Placing) -> Bool {
   @is_possible()
     and places.may_have(:rain) == @may_have_rain()
-    and (@is_damaged() or placing.is_certain(places, @body().size))
+    and (@has_damaged_body() or placing.is_certain(places, @body().size))
     and every body: List<Sent> {
       if @could_be(body) { placing.is_right(places, body) }
     }
@@ -173,7 +173,7 @@ proof fn after_doubt(telegram: Telegram, step: Step, now: Gauge, reason: Reason,
     == step.found
 }
 
-// A whole telegram
+// All of a telegram
 
 proof fn is_read(telegram: Telegram, before: Gauges, now: Gauges, record: Gauge, of_body: Added) {
   require telegram.can_be_read(before)

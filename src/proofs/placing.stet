@@ -23,9 +23,9 @@ proof fn arrivals_add_up(body: [Sent], from: Int, to: Int) {
   claim 0 <= arrived(body, to) - arrived(body, from) <= to - from
 }
 
-// A whole body
+// An undamaged body
 
-spec fn is_whole(body: [Sent], dialect: Dialect, clues: [Clue]) -> Bool {
+spec fn is_undamaged(body: [Sent], dialect: Dialect, clues: [Clue]) -> Bool {
   could_leave(body, dialect, clues, 0) and not clues.has(unreadable)
 }
 
@@ -34,8 +34,8 @@ pub proof fn nothing_is_dropped(body: [Sent]) {
   claim every index in 0..body.size { arrived(body, index) == index and not body[index].is_dropped }
 }
 
-proof fn whole_move(body: [Sent], dialect: Dialect, clues: [Clue], at: Int) {
-  require is_whole(body, dialect, clues), 0 <= at < clues.size
+proof fn undamaged_move(body: [Sent], dialect: Dialect, clues: [Clue], at: Int) {
+  require is_undamaged(body, dialect, clues), 0 <= at < clues.size
   claim tables[Int(dialect)][clues[at]][only(kind_before(body, at)).trailing_zeros()]
     == only(body[at].kind)
 

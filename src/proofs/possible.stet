@@ -57,18 +57,18 @@ proof fn shows_possible(body: [Sent], dialect: Dialect, clues: [Clue], dropped: 
   prove could_leave(body, dialect, clues, dropped)
 }
 
-// A whole body
+// An undamaged body
 
-spec fn whole_group(body: [Sent], dialect: Dialect, digit: Digit) -> Sent {
+spec fn undamaged_group(body: [Sent], dialect: Dialect, digit: Digit) -> Sent {
   kind = dialect.next(kind_before(body, body.size), digit) else :heading
   Sent { digit, kind, is_dropped: false }
 }
 
-proof fn whole_step(body: [Sent], dialect: Dialect, clues: [Clue], at: Int) {
+proof fn undamaged_step(body: [Sent], dialect: Dialect, clues: [Clue], at: Int) {
   require 0 <= at < clues.size, clues[at] != unreadable, could_leave(body, dialect, clues[..at], 0)
 
   spec kinds = tables[Int(dialect)][clues[at]][only(kind_before(body, at)).trailing_zeros()]
-  spec sent = whole_group(body, dialect, clues[at])
+  spec sent = undamaged_group(body, dialect, clues[at])
   claim if kinds != 0 {
     kinds == only(sent.kind)
       and kinds.count_ones() == 1
@@ -82,7 +82,9 @@ proof fn whole_step(body: [Sent], dialect: Dialect, clues: [Clue], at: Int) {
 }
 
 proof fn ways_agree(one: [Sent], other: [Sent], dialect: Dialect, clues: [Clue], size: Int) {
-  require is_whole(one, dialect, clues), is_whole(other, dialect, clues), 0 <= size <= clues.size
+  require is_undamaged(one, dialect, clues),
+    is_undamaged(other, dialect, clues),
+    0 <= size <= clues.size
   claim every index in 0..size { one[index].kind == other[index].kind }
 
   if size == 0 { return }
@@ -92,11 +94,11 @@ proof fn ways_agree(one: [Sent], other: [Sent], dialect: Dialect, clues: [Clue],
 }
 
 proof fn is_only_way(body: [Sent], dialect: Dialect, clues: [Clue]) {
-  require clues.size <= max_groups, is_whole(body, dialect, clues)
+  require clues.size <= max_groups, is_undamaged(body, dialect, clues)
   claim every kind: Kind { could_have(dialect, clues, 0, kind) == includes(body, kind) }
 
   prove every other: List<Sent> {
-    if is_whole(other, dialect, clues) {
+    if is_undamaged(other, dialect, clues) {
       every kind: Kind { includes(other, kind) == includes(body, kind) }
     }
   } by {

@@ -12,7 +12,12 @@ spec fn Telegram.body(self) -> [Word] {
 
 spec fn Telegram.dropped(self) -> Int { (@words[2].group else 0) % 10 - @body().size }
 spec fn Telegram.clues(self) -> [Clue] { @body().map(word => clue_in(@dialect, word)) }
-spec fn Telegram.is_damaged(self) -> Bool { @dropped() != 0 or @clues().has(placing.unreadable) }
+
+// A body is damaged if a group was dropped or is unreadable. A false sign is unreadable, though it
+// leaves the telegram checkable. A garbled sum is the other way around.
+spec fn Telegram.has_damaged_body(self) -> Bool {
+  @dropped() != 0 or @clues().has(placing.unreadable)
+}
 
 // The station that both ends name.
 spec fn Telegram.station(self) -> Station? {
@@ -41,7 +46,7 @@ spec fn Telegram.may_have_rain(self) -> Bool {
 
 // Whether this body would arrive as it has, undamaged, from a station that left out its rain group.
 spec fn Telegram.is_dry_form_of(self, body: [Sent]) -> Bool {
-  not @is_damaged()
+  not @has_damaged_body()
     and placing.could_leave(body, @dialect, @clues(), 1)
     and every sent in body { sent.is_dropped == (sent.kind == :rain) }
 }
@@ -79,14 +84,14 @@ spec fn Telegram.is_unsure_rain(self, at: Int, record: Gauge) -> Bool {
 }
 
 // A reading has its own telegram's station and time, and its own group's measurement and value.
-// It's checked if its telegram is whole, unless it was restored from a level that wasn't checked.
+// It's checked if its telegram is checkable, unless it was restored from an unchecked level.
 spec fn Telegram.gives(self, at: Int, reading: Reading, record: Gauge) -> Bool {
   group = @body().get(at)?.group else return false
   not @is_unsure_rain(at, record)
     and @station() == reading.station
     and envelope.time_in(@dialect, @groups()) == reading.time
     and reading.is_checked
-      == (envelope.is_whole(@groups())
+      == (envelope.is_checkable(@groups())
         and (reading.value is not :restored(_) or record.has_checked_level()))
     and any kind: Kind {
       @must_be(at, kind)
@@ -119,8 +124,8 @@ spec fn is_value_of(
 spec fn Telegram.may_doubt(self, at: Int, reason: Reason, record: Gauge) -> Bool {
   match reason {
     :garbled => @clues().get(at) == placing.unreadable
-    :meaning_unsure => @is_damaged() or @is_unsure_rain(at, record)
-    :next_to_gap => @is_damaged()
+    :meaning_unsure => @has_damaged_body() or @is_unsure_rain(at, record)
+    :next_to_gap => @has_damaged_body()
     :too_many_digits | :no_last_level | :no_level_fits | :several_levels_fit => {
       group = @body().get(at)?.group else return false
       time = envelope.time_in(@dialect, @groups()) else return false
@@ -236,11 +241,11 @@ spec fn Telegram.is_listed_in(self, doubts: [Doubt]) -> Bool {
 }
 
 // This follows the body's readings, if the station has `rain_left_out_if_dry`, the telegram is
-// whole and no rain group can have been sent.
+// checkable and no rain group can have been sent.
 spec fn Telegram.implied_rain(self, record: Gauge) -> [Reading] {
   station = @station() else return []
   time = envelope.time_in(@dialect, @groups()) else return []
-  if not record.rain_left_out_if_dry or not envelope.is_whole(@groups()) or @may_have_rain() {
+  if not record.rain_left_out_if_dry or not envelope.is_checkable(@groups()) or @may_have_rain() {
     return []
   }
 
@@ -264,7 +269,7 @@ spec fn Telegram.has_sound_rain(self, gauges: Gauges, readings: [Reading]) -> Bo
     if reading.value == :implied {
       gauges.get(reading.station)?.rain_left_out_if_dry == true
         and reading.is_checked
-        and envelope.is_whole(@groups())
+        and envelope.is_checkable(@groups())
         and envelope.is_sound(@dialect, @groups())
         and every body: List<Sent> {
           if @could_be(body) {
