@@ -1,20 +1,27 @@
 #!/usr/bin/env python3
-# Sends the built program a long, damaged feed from all 50,000 possible stations. Each reading must
-# be one that was sent, and each reading of an undamaged telegram with a full level must arrive.
-# Then the same feed is cut into runs that share a levels file, which have to give the same output.
-# Last, half of the stations are marked as leaving out a dry day's rain, and dry days are added.
+# Sends the built program a long, damaged feed from all 50,000 possible stations. The three tests
+# share only that feed, which none of them changes, and each runs in an empty folder of its own.
 import os
 import random
 import subprocess
-from collections import Counter
+import tempfile
+from collections import Counter, namedtuple
 from fractions import Fraction as F
+from pathlib import Path
 
 DAYS = 6
-rng = random.Random(1)
+STATIONS = range(40000, 90000)
 CALL_SIGNS = {4: "MMR", 5: "LAO", 6: "THA", 7: "KHM", 8: "VNM"}
 
+# `sent` has each reading's value in thousandths, by its station, time and measurement. `due` has
+# the keys of those that must arrive: all from undamaged telegrams, except their short levels.
+Feed = namedtuple("Feed", "text sent due")
 
-def body_of(country, level, is_short):
+# The rows that a run has written, without their headers.
+Output = namedtuple("Output", "readings doubts")
+
+
+def body_of(rng, country, level, is_short):
     """Returns a body's groups, and its readings in uniform units, as README.md gives them."""
     flow, warmth, rain = rng.randrange(9999), rng.randrange(999), rng.randrange(999)
 
@@ -54,7 +61,7 @@ def time_of(station, day):
     return f"2027-01-{day:02}T00:{'30' if station // 10000 == 4 else '00'}:00Z"
 
 
-def damaged(text):
+def damaged(rng, text):
     at = rng.randrange(len(text))
     return rng.choice([
         text[:at] + rng.choice("0123456789?/ =") + text[at + 1:],
@@ -63,105 +70,137 @@ def damaged(text):
     ])
 
 
-stations = range(40000, 90000)
-with open("stations.csv", "w") as file:
-    file.write("station,allowed_change_cm_per_day\n" + "".join(f"{s},20\n" for s in stations))
-
-levels = {station: rng.randrange(200, 2500) for station in stations}
-sent, due = {}, set()
-with open("feed", "w") as file:
+def make_feed():
+    """Each station sends a telegram a day, with a rain group. A tenth of them are damaged."""
+    rng = random.Random(1)
+    levels = {station: rng.randrange(200, 2500) for station in STATIONS}
+    lines, sent, due = [], {}, set()
     for day in range(1, DAYS + 1):
-        for station in stations:
-            country = station // 10000
+        for station in STATIONS:
             levels[station] += rng.randint(-20, 20)
             is_short = day % 3 != 1
-            body, readings = body_of(country, levels[station], is_short)
+            body, readings = body_of(rng, station // 10000, levels[station], is_short)
             text = telegram(station, day, body)
             is_damaged = rng.random() < 0.1
-            file.write((damaged(text) if is_damaged else text) + "\n")
+            lines.append((damaged(rng, text) if is_damaged else text) + "\n")
 
             for measurement, value in readings.items():
                 key = (str(station), time_of(station, day), measurement)
                 sent[key] = None if value is None else round(value * 1000)
                 if not is_damaged and not (is_short and measurement == "level"):
                     due.add(key)
-
-command = [os.environ["PROGRAM"], "--stations", "stations.csv", "--doubts", "doubts.csv", "feed"]
-run = subprocess.run(command, capture_output=True, text=True, timeout=60)
-assert (run.returncode, run.stderr) == (1, ""), run.stderr
-
-restored = 0
-for row in run.stdout.splitlines()[1:]:
-    station, time, measurement, value, _, status, _ = row.split(",")
-    key = (station, time, measurement)
-    assert sent.pop(key) == (int(value.replace(".", "")) if value else None), row
-    due.discard(key)
-    restored += status == "restored"
-
-assert not due, f"{len(due)} readings were lost, such as {min(due)}"
-assert restored > 0.8 * len(stations) * DAYS * 2 / 3, restored
+    return Feed("".join(lines), sent, due)
 
 
-def without_line_numbers(path):
-    with open(path) as file:
-        return [row.partition(",")[2] for row in file]
+def run(text, levels=None, rain_left_out_if_dry=None, is_piped=False, has_doubts_file=True):
+    """Runs a feed that has some doubts. `rain_left_out_if_dry` gives that cell for a station."""
+    rows = ["station,allowed_change_cm_per_day"] + [f"{station},20" for station in STATIONS]
+    if rain_left_out_if_dry:
+        cells = ["rain_left_out_if_dry"] + [rain_left_out_if_dry(station) for station in STATIONS]
+        rows = [f"{row},{cell}" for row, cell in zip(rows, cells)]
+    Path("stations.csv").write_text("\n".join(rows) + "\n")
+
+    command = [os.environ["PROGRAM"], "--stations", "stations.csv"]
+    if levels:
+        command += ["--levels", levels]
+    if has_doubts_file:
+        Path("doubts.csv").unlink(missing_ok=True)
+        command += ["--doubts", "doubts.csv"]
+    if not is_piped:
+        Path("feed").write_text(text)
+        command += ["feed"]
+
+    outcome = subprocess.run(command, input=text if is_piped else "", capture_output=True,
+                             text=True, timeout=60)
+    assert outcome.returncode == 1, (outcome.returncode, outcome.stderr[-500:])
+    assert not (has_doubts_file and outcome.stderr), outcome.stderr
+    doubts = Path("doubts.csv").read_text() if has_doubts_file else outcome.stderr
+    reading_header, *reading_rows = outcome.stdout.splitlines()
+    doubt_header, *doubt_rows = doubts.splitlines()
+    assert reading_header == "station,time,measurement,value,unit,status,checked"
+    assert doubt_header == "line,group,station,reason"
+    return Output(reading_rows, doubt_rows)
 
 
-with open("feed") as file:
-    lines = file.readlines()
-between_telegrams = [at + 1 for at, line in enumerate(lines) if line.endswith("=\n")]
-cuts = [0] + sorted(rng.sample(between_telegrams, 5)) + [len(lines)]
-command = command[:3] + ["--doubts", "doubts_in_runs.csv", "--levels", "levels.csv"]
-rows = []
-for start, end in zip(cuts, cuts[1:]):
-    feed = "".join(lines[start:end])
-    part = subprocess.run(command, input=feed, capture_output=True, text=True, timeout=60)
-    assert (part.returncode, part.stderr) == (1, ""), part.stderr
-    rows += part.stdout.splitlines()[1:]
-
-assert rows == run.stdout.splitlines()[1:]
-assert without_line_numbers("doubts_in_runs.csv") == without_line_numbers("doubts.csv")
+def without_line_numbers(doubts):
+    return [row.partition(",")[2] for row in doubts]
 
 
-def run_with_marks(name, mark_of):
-    """Returns the readings, the doubts and the saved levels."""
-    with open(f"{name}.csv", "w") as file:
-        file.write("station,allowed_change_cm_per_day,rain_left_out_if_dry\n")
-        file.writelines(f"{station},20,{mark_of(station)}\n" for station in stations)
-    command = [os.environ["PROGRAM"], "--stations", f"{name}.csv", "--levels", f"{name}_levels.csv"]
-    run = subprocess.run(command + ["feed"], capture_output=True, text=True, timeout=60)
-    assert run.returncode == 1, run.returncode
-    with open(f"{name}_levels.csv") as file:
-        return run.stdout.splitlines(), run.stderr, file.read()
+def rows_added(before, after):
+    """Returns the rows that only `after` has. It must have all of the others, in their order."""
+    remaining, added = before[::-1], []
+    for row in after:
+        if remaining and row == remaining[-1]:
+            remaining.pop()
+        else:
+            added.append(row)
+    assert not remaining, remaining[-1]
+    return added
 
 
-# Each telegram so far was sent with a rain group. So however it was damaged, it implies nothing.
-zeros = []
-with open("feed", "a") as file:
-    for station in stations:
-        file.write(telegram(station, DAYS + 1, []) + "\n")
-        if station % 2 == 0:
-            zeros.append(f"{station},{time_of(station, DAYS + 1)},rain,0.000,mm,implied,yes")
+def test_no_reading_is_false_or_lost(feed):
+    unread, restored = dict(feed.sent), 0
+    for row in run(feed.text).readings:
+        station, time, measurement, value, _, status, _ = row.split(",")
+        thousandths = int(value.replace(".", "")) if value else None
+        assert unread.pop((station, time, measurement)) == thousandths, row
+        restored += status == "restored"
 
-readings, doubts, saved = run_with_marks("unmarked", lambda station: "")
-marked = run_with_marks("marked", lambda station: "no" if station % 2 else "yes")
-assert readings == run.stdout.splitlines()
+    lost = feed.due & unread.keys()
+    assert not lost, f"{len(lost)} readings were lost, such as {min(lost)}"
+    assert restored > 0.8 * len(STATIONS) * DAYS * 2 / 3, restored
 
-# Each Cambodian body ends in its rain, which is listed and not read if its station is marked.
-sure, unsure = readings[:1], Counter()
-for row in readings[1:]:
-    station, _, measurement, value, *_ = row.split(",")
-    if measurement == "rain" and station.startswith("7") and int(station) % 2 == 0:
-        unsure[f"{int(float(value)):05},{station},meaning_unsure"] += 1
-    else:
-        sure.append(row)
 
-marked_readings, marked_doubts, marked_saved = marked
-assert (marked_readings, marked_saved) == (sure + zeros, saved)
-remaining, added = doubts.splitlines()[::-1], Counter()
-for row in marked_doubts.splitlines():
-    if remaining and row == remaining[-1]:
-        remaining.pop()
-    else:
-        added[row.partition(",")[2]] += 1
-assert not remaining and added == unsure
+def test_runs_that_share_a_levels_file_give_the_same_output(feed):
+    lines = feed.text.splitlines(keepends=True)
+    between_telegrams = [at + 1 for at, line in enumerate(lines) if line.endswith("=\n")]
+    cuts = [0] + sorted(random.Random(2).sample(between_telegrams, 5)) + [len(lines)]
+    readings, doubts = [], []
+    for start, end in zip(cuts, cuts[1:]):
+        part = run("".join(lines[start:end]), levels="levels.csv", is_piped=True)
+        readings += part.readings
+        doubts += part.doubts
+
+    in_one_run = run(feed.text)
+    assert readings == in_one_run.readings
+    assert without_line_numbers(doubts) == without_line_numbers(in_one_run.doubts)
+
+
+def test_rain_left_out_if_dry_changes_only_rain(feed):
+    # Each telegram of the feed was sent with a rain group. So however it was damaged, it implies
+    # nothing, and the only zeros are those of the dry day that's added here.
+    dry_day = DAYS + 1
+    text = feed.text + "".join(telegram(station, dry_day, []) + "\n" for station in STATIONS)
+    zeros = [f"{station},{time_of(station, dry_day)},rain,0.000,mm,implied,yes"
+             for station in STATIONS if station % 2 == 0]
+
+    plain = run(text, levels="plain.csv", has_doubts_file=False,
+                rain_left_out_if_dry=lambda station: "")
+    left_out = run(text, levels="left_out.csv", has_doubts_file=False,
+                   rain_left_out_if_dry=lambda station: "no" if station % 2 else "yes")
+    assert plain.readings == run(feed.text).readings
+
+    # Each Cambodian body ends in its rain, which is listed and not read if it may be left out.
+    sure, unsure = [], Counter()
+    for row in plain.readings:
+        station, _, measurement, value, *_ = row.split(",")
+        if measurement == "rain" and station.startswith("7") and int(station) % 2 == 0:
+            unsure[f"{int(float(value)):05},{station},meaning_unsure"] += 1
+        else:
+            sure.append(row)
+
+    assert left_out.readings == sure + zeros
+    assert Counter(without_line_numbers(rows_added(plain.doubts, left_out.doubts))) == unsure
+    assert Path("left_out.csv").read_text() == Path("plain.csv").read_text()
+
+
+def main():
+    top, feed = os.getcwd(), make_feed()
+    for name, test in globals().items():
+        if name.startswith("test_"):
+            os.chdir(tempfile.mkdtemp(dir=top))
+            test(feed)
+
+
+if __name__ == "__main__":
+    main()
