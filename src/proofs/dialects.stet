@@ -1,18 +1,21 @@
 // What the decoder's proofs need to know of the state tables. The build tries every case.
 part of dialects
 
-const digits: List<Digit> = [0, 1, 2, 3, 4, 5, 6, 7, 8, 9]
+pub const digits: List<Digit> = [0, 1, 2, 3, 4, 5, 6, 7, 8, 9]
+
+// Tries a rule on every dialect, kind of group and first digit of the next.
+pub fn holds_everywhere(rule: fn(Dialect, Kind, Digit) -> Bool) -> Bool {
+  Dialect.all.all(
+    dialect => Kind.all.all(previous => digits.all(digit => rule(dialect, previous, digit)))
+  )
+}
 
 fn is_sign_or_value(dialect: Dialect, previous: Kind, digit: Digit) -> Bool {
   kind = dialect.next(previous, digit) else return true
   dialect.is_sign_digit(digit) or kind is not :heading | :section_sign | :flow_sign
 }
 
-const has_only_signs_and_values: Bool = Dialect.all.all(
-  dialect => Kind.all.all(
-    previous => digits.all(digit => is_sign_or_value(dialect, previous, digit))
-  )
-)
+const has_only_signs_and_values: Bool = holds_everywhere(is_sign_or_value)
 
 pub proof fn only_signs_hold_nothing(dialect: Dialect, previous: Kind, digit: Digit) {
   claim if dialect.next(previous, digit) is some(:heading | :section_sign | :flow_sign) {
@@ -35,11 +38,7 @@ fn keeps_level_in_order(dialect: Dialect, previous: Kind, digit: Digit) -> Bool 
     or not (kind is :level | :short_level or dialect.may_come_before_level(kind))
 }
 
-const has_levels_in_order: Bool = Dialect.all.all(
-  dialect => Kind.all.all(
-    previous => digits.all(digit => keeps_level_in_order(dialect, previous, digit))
-  )
-)
+const has_levels_in_order: Bool = holds_everywhere(keeps_level_in_order)
 
 pub proof fn level_comes_once(dialect: Dialect, previous: Kind, digit: Digit) {
   claim keeps_level_in_order(dialect, previous, digit)
@@ -63,11 +62,7 @@ fn keeps_rain_in_order(dialect: Dialect, previous: Kind, digit: Digit) -> Bool {
     or not (kind == :rain or dialect.may_come_before_rain(kind))
 }
 
-const has_rain_in_order: Bool = Dialect.all.all(
-  dialect => Kind.all.all(
-    previous => digits.all(digit => keeps_rain_in_order(dialect, previous, digit))
-  )
-)
+const has_rain_in_order: Bool = holds_everywhere(keeps_rain_in_order)
 
 pub proof fn rain_comes_once(dialect: Dialect, previous: Kind, digit: Digit) {
   claim keeps_rain_in_order(dialect, previous, digit)
@@ -90,11 +85,7 @@ fn keeps_rain_apart(dialect: Dialect, previous: Kind, digit: Digit) -> Bool {
   dialect == :cambodia and alike == :evaporation
 }
 
-const has_rain_apart: Bool = Dialect.all.all(
-  dialect => Kind.all.all(
-    previous => digits.all(digit => keeps_rain_apart(dialect, previous, digit))
-  )
-)
+const has_rain_apart: Bool = holds_everywhere(keeps_rain_apart)
 
 pub proof fn rain_is_apart(dialect: Dialect, previous: Kind, digit: Digit) {
   claim keeps_rain_apart(dialect, previous, digit)

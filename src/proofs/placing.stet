@@ -7,11 +7,7 @@ fn has_move(dialect: Dialect, previous: Kind, digit: Digit) -> Bool {
   table[digit][Int(previous)] == only(kind) and has(table[unreadable][Int(previous)], kind)
 }
 
-const digits: List<Digit> = [0, 1, 2, 3, 4, 5, 6, 7, 8, 9]
-
-const has_every_move: Bool = Dialect.all.all(
-  dialect => Kind.all.all(previous => digits.all(digit => has_move(dialect, previous, digit)))
-)
+const has_every_move: Bool = dialects.holds_everywhere(has_move)
 
 proof fn move_is_in_table(dialect: Dialect, previous: Kind, digit: Digit) {
   claim has_move(dialect, previous, digit)

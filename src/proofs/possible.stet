@@ -5,11 +5,7 @@ fn has_no_stray_move(dialect: Dialect, previous: Kind, digit: Digit) -> Bool {
   dialect.next(previous, digit) is not none or tables[Int(dialect)][digit][Int(previous)] == 0
 }
 
-const has_no_stray_moves: Bool = Dialect.all.all(
-  dialect => Kind.all.all(
-    previous => digits.all(digit => has_no_stray_move(dialect, previous, digit))
-  )
-)
+const has_no_stray_moves: Bool = dialects.holds_everywhere(has_no_stray_move)
 
 proof fn move_is_real(dialect: Dialect, previous: Kind, digit: Digit) {
   claim has_no_stray_move(dialect, previous, digit)
@@ -20,7 +16,7 @@ proof fn move_is_real(dialect: Dialect, previous: Kind, digit: Digit) {
 const leading_digits: List<List<List<Digit>>> = Dialect.all.map(
   dialect => Kind.all.map(
     previous => Kind.all.map(
-      kind => digits.first_where(digit => dialect.next(previous, digit) == kind) else 0
+      kind => dialects.digits.first_where(digit => dialect.next(previous, digit) == kind) else 0
     )
   )
 )
