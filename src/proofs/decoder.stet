@@ -60,7 +60,42 @@ proof fn kind_is_true(telegram: Telegram, places: Placing, at: Index, kind: Kind
   }
 }
 
-// A body has at most one level, so a short one meets the record as it was before the telegram.
+// A body has at most one level, and at most one rain group.
+
+proof fn is_past(
+  telegram: Telegram,
+  body: [Sent],
+  single: dialects.Single,
+  first: Int,
+  index: Int,
+) {
+  require telegram.could_be(body), 0 <= first < index < body.size, single.has(body[first].kind)
+  claim not dialects.may_come_before(telegram.dialect, single, body[index].kind)
+  claim not single.has(body[index].kind)
+
+  if index > first + 1 { is_past(telegram, body, single, first, index - 1) }
+  dialects.comes_once(telegram.dialect, body[index - 1].kind, body[index].digit, single)
+}
+
+proof fn arrives_once(
+  telegram: Telegram,
+  body: [Sent],
+  single: dialects.Single,
+  first: Int,
+  second: Int,
+) {
+  require telegram.could_be(body), 0 <= first < second < telegram.body().size
+
+  spec a = index_sent(body, first, body.size)
+  spec b = index_sent(body, second, body.size)
+  claim not (single.has(body[a].kind) and single.has(body[b].kind))
+
+  if single.has(body[a].kind) and single.has(body[b].kind) {
+    is_past(telegram, body, single, min(a, b), max(a, b))
+  }
+}
+
+// So a short level meets the record as it was before the telegram.
 
 spec fn Telegram.is_level(self, at: Int) -> Bool {
   @must_be(at, :level) or @must_be(at, :short_level)
@@ -71,16 +106,6 @@ spec fn changes_record(found: Added) -> Bool {
     or found.doubts.any(doubt => doubt.reason == :no_level_fits)
 }
 
-proof fn level_is_past(telegram: Telegram, body: [Sent], first: Int, index: Int) {
-  require telegram.could_be(body), 0 <= first < index < body.size
-  require body[first].kind is :level | :short_level
-  claim not telegram.dialect.may_come_before_level(body[index].kind)
-  claim body[index].kind is not :level | :short_level
-
-  if index > first + 1 { level_is_past(telegram, body, first, index - 1) }
-  dialects.level_comes_once(telegram.dialect, body[index - 1].kind, body[index].digit)
-}
-
 proof fn has_one_level(telegram: Telegram, first: Int, second: Int) {
   require telegram.is_possible(), 0 <= first < second < telegram.body().size
   claim not (telegram.is_level(first) and telegram.is_level(second))
@@ -88,11 +113,7 @@ proof fn has_one_level(telegram: Telegram, first: Int, second: Int) {
   prove every body: List<Sent> {
     if telegram.could_be(body) { not (telegram.is_level(first) and telegram.is_level(second)) }
   } by {
-    a = index_sent(body, first, body.size)
-    b = index_sent(body, second, body.size)
-    if body[a].kind is :level | :short_level and body[b].kind is :level | :short_level {
-      level_is_past(telegram, body, min(a, b), max(a, b))
-    }
+    arrives_once(telegram, body, :level, first, second)
   }
 }
 
@@ -189,15 +210,7 @@ proof fn is_read(telegram: Telegram, before: Gauges, now: Gauges, record: Gauge,
   claim telegram.is_settled(before, now, Added { readings, doubts })
 }
 
-// A body has at most one rain group, and then nothing is implied.
-
-proof fn rain_is_past(telegram: Telegram, body: [Sent], first: Int, index: Int) {
-  require telegram.could_be(body), 0 <= first < index < body.size, body[first].kind == :rain
-  claim not telegram.dialect.may_come_before_rain(body[index].kind) and body[index].kind != :rain
-
-  if index > first + 1 { rain_is_past(telegram, body, first, index - 1) }
-  dialects.rain_comes_once(telegram.dialect, body[index - 1].kind, body[index].digit)
-}
+// A telegram gives at most one rain reading, since nothing is implied if it has a rain group.
 
 proof fn rain_is_first(telegram: Telegram, at: Int) {
   require telegram.is_possible(), 0 <= at < telegram.body().size, telegram.must_be(at, :rain)
@@ -213,11 +226,7 @@ proof fn rain_is_first(telegram: Telegram, at: Int) {
   prove every earlier in 0..at, body: List<Sent> {
     if telegram.could_be(body) { not telegram.must_be(earlier, :rain) }
   } by {
-    a = index_sent(body, earlier, body.size)
-    b = index_sent(body, at, body.size)
-    if body[a].kind == :rain and body[b].kind == :rain {
-      rain_is_past(telegram, body, min(a, b), max(a, b))
-    }
+    arrives_once(telegram, body, :rain, earlier, at)
   }
 }
 
@@ -269,14 +278,14 @@ proof fn rain_is_sound(telegram: Telegram, gauges: Gauges, record: Gauge, of_bod
 
 proof fn agree_until_rain(telegram: Telegram, body: [Sent], dry: [Sent], index: Int) {
   require telegram.could_be(body), telegram.is_dry_form_of(dry), 0 <= index <= body.size
-  require telegram.dialect.may_come_before_rain(placing.kind_before(body, index))
+  require dialects.may_come_before(telegram.dialect, :rain, placing.kind_before(body, index))
   claim placing.arrived(dry, index) == index
   claim placing.kind_before(dry, index) == placing.kind_before(body, index)
 
   if index == 0 { return }
   previous = placing.kind_before(body, index - 1)
   placing.nothing_is_dropped(body)
-  dialects.rain_comes_once(telegram.dialect, previous, body[index - 1].digit)
+  dialects.comes_once(telegram.dialect, previous, body[index - 1].digit, :rain)
   agree_until_rain(telegram, body, dry, index - 1)
   dialects.rain_is_apart(telegram.dialect, previous, body[index - 1].digit)
   dialects.rain_is_apart(telegram.dialect, previous, dry[index - 1].digit)
@@ -293,7 +302,7 @@ proof fn false_rain_is_last(telegram: Telegram, body: [Sent], dry: [Sent], at: I
   dialects.rain_is_apart(telegram.dialect, previous, body[at].digit)
   agree_until_rain(telegram, body, dry, at)
   prove dry[at].kind == :rain
-  dialects.rain_comes_once(telegram.dialect, :rain, dry[at + 1].digit)
+  dialects.comes_once(telegram.dialect, :rain, dry[at + 1].digit, :rain)
   prove dry[at + 1].digit == body[at].digit
   if at + 2 < dry.size {
     dialects.rain_is_apart(telegram.dialect, :evaporation, dry[at + 2].digit)

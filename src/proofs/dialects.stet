@@ -26,48 +26,45 @@ pub proof fn only_signs_hold_nothing(dialect: Dialect, previous: Kind, digit: Di
   prove is_sign_or_value(dialect, previous, digit)
 }
 
-// Only Thailand sends anything before its level.
-pub fn Dialect.may_come_before_level(self, kind: Kind) -> Bool {
-  kind == :heading
-    or (self == :thailand and kind is :rain | :evaporation | :air_temperature | :section_sign)
-}
+// What a body has at most one of.
+pub type Single = level | rain
 
-fn keeps_level_in_order(dialect: Dialect, previous: Kind, digit: Digit) -> Bool {
-  kind = dialect.next(previous, digit) else return true
-  dialect.may_come_before_level(previous)
-    or not (kind is :level | :short_level or dialect.may_come_before_level(kind))
-}
-
-const has_levels_in_order: Bool = holds_everywhere(keeps_level_in_order)
-
-pub proof fn level_comes_once(dialect: Dialect, previous: Kind, digit: Digit) {
-  claim keeps_level_in_order(dialect, previous, digit)
-
-  prove has_levels_in_order
-}
-
-// Thailand sends its rain first. The others send it right after the second section's sign.
-pub fn Dialect.may_come_before_rain(self, kind: Kind) -> Bool {
-  match kind {
-    :heading => true
-    :rain | :evaporation => false
-    :air_temperature => self == :cambodia
-    else => self != :thailand
+pub fn Single.has(self, kind: Kind) -> Bool {
+  match self {
+    :level => kind is :level | :short_level
+    :rain => kind == :rain
   }
 }
 
-fn keeps_rain_in_order(dialect: Dialect, previous: Kind, digit: Digit) -> Bool {
-  kind = dialect.next(previous, digit) else return true
-  dialect.may_come_before_rain(previous)
-    or not (kind == :rain or dialect.may_come_before_rain(kind))
+// Thailand sends its rain first, and its level right after the second section's sign. The others
+// send them the other way around.
+pub fn may_come_before(dialect: Dialect, single: Single, kind: Kind) -> Bool {
+  match (single, kind) {
+    (_, :heading) => true
+    (:level, :rain | :evaporation | :air_temperature | :section_sign) => dialect == :thailand
+    (:level, _) | (:rain, :rain | :evaporation) => false
+    (:rain, :air_temperature) => dialect == :cambodia
+    (:rain, _) => dialect != :thailand
+  }
 }
 
-const has_rain_in_order: Bool = holds_everywhere(keeps_rain_in_order)
+// Once a body is past the place for this, it never gets back to it.
+fn keeps_in_order(dialect: Dialect, previous: Kind, digit: Digit, single: Single) -> Bool {
+  kind = dialect.next(previous, digit) else return true
+  may_come_before(dialect, single, previous)
+    or not (single.has(kind) or may_come_before(dialect, single, kind))
+}
 
-pub proof fn rain_comes_once(dialect: Dialect, previous: Kind, digit: Digit) {
-  claim keeps_rain_in_order(dialect, previous, digit)
+const has_singles_in_order: Bool = Single.all.all(
+  single => holds_everywhere(
+    (dialect, previous, digit) => keeps_in_order(dialect, previous, digit, single)
+  )
+)
 
-  prove has_rain_in_order
+pub proof fn comes_once(dialect: Dialect, previous: Kind, digit: Digit, single: Single) {
+  claim keeps_in_order(dialect, previous, digit, single)
+
+  prove has_singles_in_order
 }
 
 pub fn Dialect.kind_before_rain(self) -> Kind {
@@ -80,7 +77,7 @@ fn keeps_rain_apart(dialect: Dialect, previous: Kind, digit: Digit) -> Bool {
   kind = dialect.next(previous, digit) else return true
   if dialect == :cambodia and previous == :evaporation { return false }
   if previous != dialect.kind_before_rain() { return kind != :rain }
-  if kind != :rain { return not dialect.may_come_before_rain(kind) }
+  if kind != :rain { return not may_come_before(dialect, :rain, kind) }
   alike = dialect.next(:rain, digit) else return true
   dialect == :cambodia and alike == :evaporation
 }
