@@ -4,6 +4,10 @@ part of dialects
 pub const digits: List<Digit> = [0, 1, 2, 3, 4, 5, 6, 7, 8, 9]
 
 // Tries a rule on every dialect, kind of group and first digit of the next.
+//
+// Each rule still needs a constant for this, and a lemma that cites it. The build works out a
+// constant, but a call is left to the prover, which can't get through placing's tables. That also
+// rules out a single lemma that takes the rule as a parameter.
 pub fn holds_everywhere(rule: fn(Dialect, Kind, Digit) -> Bool) -> Bool {
   Dialect.all.all(
     dialect => Kind.all.all(previous => digits.all(digit => rule(dialect, previous, digit)))
