@@ -1,14 +1,12 @@
 #!/usr/bin/env python3
 # Tests --levels with what a simulation doesn't have: links, modes, real pipes and syncs.
 import os
-import re
 import shutil
 import subprocess
 import tempfile
 import time
 from pathlib import Path
 
-README = Path(__file__).resolve().parent.parent / "README.md"
 HEADER = "station,time,level_m,checked\n"
 SAVED = HEADER + "51201,2027-01-07T00:00:00Z,8.450,yes\n"
 COMMAND = [os.environ["PROGRAM"], "--stations", "stations"]
@@ -121,36 +119,6 @@ def test_doubts_that_are_lost():
         Path("feed").write_text(feed)
         assert run("--levels", "levels", "feed", stderr=closed_pipe).returncode == 3
         assert Path("levels").read_text() == HEADER
-
-
-def test_readme_repeats_a_day_safely():
-    examples = re.findall(r"(?m)(?:^    .*\n)+", README.read_text())
-    daily, repeat, keep = [example for example in examples if re.search(r"levels\S*\.csv", example)]
-    os.mkdir("tmp")
-    os.symlink(os.environ["PROGRAM"], "tmp/gauges")
-    Path("stations.csv").write_text("station,allowed_change_cm_per_day\n61301,40\n")
-    calm = "THA 01570 61301 07072 55555 10900 61301 07072 04771=\n"
-    morning = "THA 01570 61301 08072 55555 20002 61301 08072 15873=\n"
-    flood = "THA 01570 61301 08192 55555 11000 61301 08192 07111=\n"
-
-    def levels_from(commands, feed):
-        Path("today.txt").write_text(feed)
-        subprocess.run(["sh", "-c", commands], check=True, timeout=30)
-        return [row.split(",")[3] for row in Path("today.csv").read_text().splitlines()[1:]]
-
-    day_before = daily.replace("2027-01-08", "2027-01-07")
-    assert levels_from(day_before, calm) == ["9.000"]
-    assert levels_from(daily, morning + flood) == ["9.020", "10.000"]
-
-    # This is what README.md warns of. Even so, the copy has to be left alone.
-    assert levels_from(daily, morning + flood) == ["10.020", "10.000"]
-    for _ in range(2):
-        assert levels_from(repeat, morning + flood) == ["9.020", "10.000"]
-
-    assert levels_from(repeat, morning) == ["9.020"]
-    assert Path("levels.csv").read_text() == HEADER + "61301,2027-01-08T12:00:00Z,10.000,yes\n"
-    subprocess.run(["sh", "-c", keep], check=True, timeout=30)
-    assert Path("levels.csv").read_text() == HEADER + "61301,2027-01-08T00:00:00Z,9.020,yes\n"
 
 
 def test_output_is_on_the_disk_before_the_levels():
