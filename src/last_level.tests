@@ -1,4 +1,5 @@
-// Follows each station's last level through a feed, beside a plain model of NOTES.md's rules.
+// Follows each station's last level through a feed, beside a plain model of the rules in README.md
+// and NOTES.md.
 import ./decoder { Decoder }
 import ./findings { Doubt, Findings, Reading, Reason, Value }
 import ./levels
