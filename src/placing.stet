@@ -163,6 +163,8 @@ fn place_undamaged(dialect: Dialect, clues: [Clue]) -> Placing? {
   for at, clue in clues {
     invariant could_leave(so_far, dialect, clues[..at], 0)
       and kinds == only(kind_before(so_far, at))
+
+    // Each group so far has one kind, which is why the result is certain.
     invariant every done in 0..at { placing.possible[done].count_ones() == 1 }
 
     // The kinds that were sent are those of the one way through the table.
@@ -197,8 +199,8 @@ fn place_undamaged(dialect: Dialect, clues: [Clue]) -> Placing? {
     nothing_is_dropped(body)
   }
 
-  proof shows_possible(so_far, dialect, clues, 0)
-  proof is_only_way(so_far, dialect, clues)  // Without this, the proof takes a long search.
+  proof shows_possible(so_far, dialect, clues, 0)  // The way that was followed is a body.
+  proof is_only_way(so_far, dialect, clues)        // Without this, the proof takes a long search.
   placing
 }
 

@@ -85,7 +85,7 @@ proof fn ways_agree(one: [Sent], other: [Sent], dialect: Dialect, clues: [Clue],
 
   if size == 0 { return }
   ways_agree(one, other, dialect, clues, size - 1)
-  nothing_is_dropped(one)
+  nothing_is_dropped(one)  // So both have each clue at the same index.
   nothing_is_dropped(other)
 }
 
@@ -180,7 +180,7 @@ proof fn can_be_finished(
   previous = kind_before(body, body.size)
   prove viable[gone][at] == viable_at(viable, table, clues, dropped, gone, at)
   if gone == dropped and at == clues.size {
-    shows_possible(body, dialect, clues, dropped)
+    shows_possible(body, dialect, clues, dropped)  // The body is complete.
   } else if at < clues.size and has(before(viable[gone][at + 1], table[clues[at]]), previous) {
     sent = some_group(dialect, previous, clues[at], viable[gone][at + 1], false)
     some_group_fits(dialect, previous, clues[at], viable[gone][at + 1], false)
